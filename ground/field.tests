@@ -1,0 +1,47 @@
+import ./shapes { rectangle }
+
+fn Field.has(self, x: F64, y: F64) -> Bool {
+  @grid.cell_at(Point { x, y }) is some((column, row)) and @cells.has(column, row)
+}
+
+test "a rectangle has its exact area, either way round, and at UTM coordinates" {
+  (x, y) = each((0.0, 0.0), (-12.3, -4.56), (512_345.67, 5_812_345.89))
+  corners = rectangle(x, y, x + 30.0, y + 20.0)
+  field = Field.new(each(corners, corners.reversed(), corners + [corners[0]], corners + corners))
+  expect field.cells.count == 300 * 200
+  expect field.grid.area_of(field.cells.count).is_near(600.0, 1e-9)
+  expect field.has(x + 0.01, y + 0.01) and field.has(x + 29.99, y + 19.99)
+  expect not field.has(x - 0.01, y + 1.0) and not field.has(x + 1.0, y + 20.01)
+}
+
+test "holes may overlap each other and the boundary" {
+  holes: List<List<Point>> = [
+    rectangle(2.0, 2.0, 5.0, 5.0),
+    rectangle(4.0, 4.0, 6.0, 6.0).reversed(),
+    rectangle(9.0, -5.0, 15.0, 15.0),
+  ]
+
+  field = Field.new(rectangle(0.0, 0.0, 10.0, 10.0), holes, cell_size: 1.0)
+  expect field.cells.count == 100 - 9 - 3 - 10
+  expect not field.has(4.5, 4.5)
+}
+
+test "a field that makes no sense is refused" {
+  square = rectangle(0.0, 0.0, 10.0, 10.0)
+  expect Field.new(
+    square,
+    cell_size: each(0.0, -1.0, F64.nan(), F64.infinity()),
+  ) fails :bad_cell_size
+  expect Field.new(square[..2]) fails :too_few_corners
+  expect Field.new(square, [[]]) fails :too_few_corners
+  expect Field.new(rectangle(0.0, 0.0, F64.nan(), 1.0)) fails :not_finite
+  expect Field.new(rectangle(0.0, 0.0, 10.0, 0.0)) fails :empty_field
+  expect Field.new(square, [square]) fails :empty_field
+  expect Field.new(square, [rectangle(0.0, 0.0, 1e9, 1.0)]) fails :too_far
+}
+
+test "a field may be 524,288 cells across, and no more" {
+  expect Field.new(rectangle(0.0, 0.0, 524_288.0, 1.0), cell_size: 1.0).cells.count == 524_288
+  expect Field.new(rectangle(0.0, 0.0, 1.0, 524_289.0), cell_size: 1.0) fails :field_too_large
+  expect Field.new(rectangle(-1e308, 0.0, 1e308, 1.0)) fails :field_too_large
+}

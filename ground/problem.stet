@@ -1,0 +1,21 @@
+// Why an input was refused. A call that fails changes nothing.
+pub type Problem =
+  | not_finite
+  | bad_cell_size
+  | too_few_corners
+  | empty_field
+  | field_too_large
+  | too_far
+
+Problem is Shown {
+  fn text(self) -> Text {
+    match self {
+      :not_finite => "a position or a heading isn't a finite number"
+      :bad_cell_size => "the cell size must be a positive number of metres"
+      :too_few_corners => "a boundary or a hole needs at least three corners"
+      :empty_field => "the field has no cells in it"
+      :field_too_large => "the field is over 524,288 cells across, so it needs a larger cell size"
+      :too_far => "a position is over 1,048,576 cells from the field's south-west corner"
+    }
+  }
+}
