@@ -6,6 +6,7 @@ pub type Problem =
   | empty_field
   | field_too_large
   | too_far
+  | bad_boom
 
 Problem is Shown {
   fn text(self) -> Text {
@@ -16,6 +17,7 @@ Problem is Shown {
       :empty_field => "the field has no cells in it"
       :field_too_large => "the field is over 524,288 cells across, so it needs a larger cell size"
       :too_far => "a position is over 1,048,576 cells from the field's south-west corner"
+      :bad_boom => "a boom needs at least one section, each a positive number of metres wide"
     }
   }
 }

@@ -1,0 +1,34 @@
+// On this grid, a point's coordinates are its metres times 1024.
+const grid = Grid { origin: Point { x: -0.5, y: -0.5 }, cell_size: 1.0 }
+
+fn sweep_of(boom: Boom, from: Pose, to: Pose) -> Sweep {
+  Sweep.new(boom, grid, from, to, Motion.between(from, to))
+}
+
+fn at(x: Int, y: Int) -> GridPoint { GridPoint { x: x * 1024, y: y * 1024 } }
+
+test "sections are numbered from the driver's left" {
+  from = Pose { x: 0.0, y: 0.0, heading: 90.0 }
+  sweep = sweep_of(Boom.new([1.0, 3.0]), from, Pose { ..from, x: 5.0 })
+  expect sweep.pieces == 1
+  expect sweep.strip(0, 0)
+    == Strip { old_left: at(0, 2), old_right: at(0, 1), left: at(5, 2), right: at(5, 1) }
+
+  expect sweep.strip(0, 1).right == at(5, -2)
+}
+
+test "a turn is cut into pieces that stay within a sixteenth of a cell of the arc" {
+  from = Pose { x: -100.0, y: 0.0, heading: 0.0 }
+  sweep = sweep_of(Boom.even(200.0, 1), from, Pose { x: 0.0, y: 100.0, heading: 90.0 })
+  for piece in 0..sweep.pieces {
+    strip = sweep.strip(piece, 0)
+    middle = F64(strip.old_left.x + strip.left.x).hypot(F64(strip.old_left.y + strip.left.y))
+    expect 200.0 - 1.0 / 16.0 <= middle / 2048.0 <= 200.0
+  }
+}
+
+test "a boom that makes no sense is refused" {
+  expect Boom.new([]) fails :bad_boom
+  expect Boom.new([1.0, each(0.0, -0.5, F64.nan(), F64.infinity())]) fails :bad_boom
+  expect Boom.even(24.0, 0) fails :bad_boom
+}

@@ -1,0 +1,57 @@
+// Where the boom is, and how it gets from one place to another.
+//
+// Between two poses the boom is taken to turn at a steady rate, the short way round, so that each
+// point of it follows an arc of a circle.
+
+// The middle of the boom, in metres east and north, and the way that the machine faces, in degrees
+// clockwise from north.
+pub data Pose { x: F64, y: F64, heading: F64 }
+
+// A steady motion as the driver sees it: metres along the arc, and radians clockwise.
+pub data Motion { forward: F64, rightward: F64, turn: F64 }
+
+pub fn Pose.is_finite(self) -> Bool { @x.is_finite() and @y.is_finite() and @heading.is_finite() }
+
+// The heading in radians.
+pub fn Pose.angle(self) -> F64 { within_half_turn(@heading).to_radians() }
+
+// The same direction, as more than -180 degrees and at most 180.
+fn within_half_turn(degrees: F64) -> F64 {
+  clockwise = degrees.floor_mod(360.0)
+  if clockwise > 180.0 { clockwise - 360.0 } else { clockwise }
+}
+
+pub fn Motion.between(from: Pose, to: Pose) -> Motion {
+  turn =
+    within_half_turn(within_half_turn(to.heading) - within_half_turn(from.heading)).to_radians()
+  halfway = from.angle() + turn / 2.0
+  (sin, cos) = (halfway.sin(), halfway.cos())
+  east = (to.x - from.x) / chord_per_arc(turn)
+  north = (to.y - from.y) / chord_per_arc(turn)
+  Motion { forward: east * sin + north * cos, rightward: east * cos - north * sin, turn }
+}
+
+pub fn Pose.after(self, motion: Motion) -> Pose {
+  halfway = @angle() + motion.turn / 2.0
+  (sin, cos) = (halfway.sin(), halfway.cos())
+  chord = motion.scaled(chord_per_arc(motion.turn))
+  Pose {
+    x: @x + chord.forward * sin + chord.rightward * cos,
+    y: @y + chord.forward * cos - chord.rightward * sin,
+    heading: within_half_turn(@heading) + motion.turn.to_degrees(),
+  }
+}
+
+fn chord_per_arc(turn: F64) -> F64 {
+  half = turn / 2.0
+  if half == 0.0 { 1.0 } else { half.sin() / half }
+}
+
+pub fn Motion.scaled(self, factor: F64) -> Motion {
+  Motion { forward: @forward * factor, rightward: @rightward * factor, turn: @turn * factor }
+}
+
+// How far the faster end of a boom travels.
+pub fn Motion.tip_travel(self, half_width: F64) -> F64 {
+  (@forward.abs() + @turn.abs() * half_width).hypot(@rightward)
+}
