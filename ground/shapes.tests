@@ -1,4 +1,4 @@
-import ./field { Point }
+import ./grid { Point }
 
 pub fn rectangle(west: F64, south: F64, east: F64, north: F64) -> List<Point> {
   [

@@ -1,5 +1,5 @@
 // A boom's sections, and the strips that they sweep.
-import ../ground/field { Grid, Point }
+import ../ground/grid { Grid, Point }
 import ../ground/problem { Problem }
 import ../raster/edges { GridPoint, max_coordinate, units_per_cell }
 import ../raster/strips { Strip }
@@ -15,7 +15,7 @@ const longest_arc = 8 * max_coordinate / units_per_cell
 pub type Boom { joints: List<F64>, pub readonly width: F64 }
 
 // The sections' widths in metres, from the driver's left to right.
-pub fn Boom.new(widths: [F64]) -> Boom {
+pub fn Boom.new(widths: [F64]) -> Boom fails Problem {
   width = widths.sum()
   if widths.is_empty() or not widths.all(each => each > 0.0) or not width.is_finite() {
     fail Problem.bad_boom
@@ -27,11 +27,31 @@ pub fn Boom.new(widths: [F64]) -> Boom {
 }
 
 // A boom whose sections are all the same width.
-pub fn Boom.even(width: F64, sections: Size) -> Boom {
+pub fn Boom.even(width: F64, sections: Size) -> Boom fails Problem {
   Boom.new(List.filled(sections, width / F64(sections)))
 }
 
 pub fn Boom.sections(self) -> Int { @joints.size - 1 }
+
+// Fails unless the whole boom is on the grid.
+pub fn check_pose(boom: Boom, grid: Grid, pose: Pose) {
+  if not pose.is_finite() { fail Problem.not_finite }
+  place = Placement.of(pose)
+  _ = grid.snap(place.point(boom.joints[0]))
+  _ = grid.snap(place.point(boom.joints[boom.sections()]))
+}
+
+// A pose, with its sine and cosine worked out once for all of the joints.
+type Placement { x: F64, y: F64, sin: F64, cos: F64 }
+
+fn Placement.of(pose: Pose) -> Placement {
+  angle = pose.angle()
+  Placement { x: pose.x, y: pose.y, sin: angle.sin(), cos: angle.cos() }
+}
+
+fn Placement.point(self, rightward: F64) -> Point {
+  Point { x: @x + rightward * @cos, y: @y - rightward * @sin }
+}
 
 // The boom's joints at each of several poses. Strips that touch are made from the very same points,
 // which is why they leave no gap and don't overlap.
@@ -58,11 +78,8 @@ pub fn Sweep.new(boom: Boom, grid: Grid, from: Pose, to: Pose, motion: Motion) -
 }
 
 fn Boom.place(self, grid: Grid, pose: Pose, edit points: List<GridPoint>) {
-  angle = pose.angle()
-  (sin, cos) = (angle.sin(), angle.cos())
-  for joint in @joints {
-    points.push(grid.snap(Point { x: pose.x + joint * cos, y: pose.y - joint * sin }))
-  }
+  place = Placement.of(pose)
+  for joint in @joints { points.push(grid.snap(place.point(joint))) }
 }
 
 pub inline fn Sweep.strip(self, piece: Int, section: Int) -> Strip {

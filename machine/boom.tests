@@ -1,8 +1,8 @@
 // On this grid, a point's coordinates are its metres times 1024.
-const grid = Grid { origin: Point { x: -0.5, y: -0.5 }, cell_size: 1.0 }
+const metre_grid = Grid { origin: Point { x: -0.5, y: -0.5 }, cell_size: 1.0 }
 
 fn sweep_of(boom: Boom, from: Pose, to: Pose) -> Sweep {
-  Sweep.new(boom, grid, from, to, Motion.between(from, to))
+  Sweep.new(boom, metre_grid, from, to, Motion.between(from, to))
 }
 
 fn at(x: Int, y: Int) -> GridPoint { GridPoint { x: x * 1024, y: y * 1024 } }

@@ -10,10 +10,12 @@ pub data Pose { x: F64, y: F64, heading: F64 }
 // A steady motion as the driver sees it: metres along the arc, and radians clockwise.
 pub data Motion { forward: F64, rightward: F64, turn: F64 }
 
-pub fn Pose.is_finite(self) -> Bool { @x.is_finite() and @y.is_finite() and @heading.is_finite() }
+internal fn Pose.is_finite(self) -> Bool {
+  @x.is_finite() and @y.is_finite() and @heading.is_finite()
+}
 
 // The heading in radians.
-pub fn Pose.angle(self) -> F64 { within_half_turn(@heading).to_radians() }
+internal fn Pose.angle(self) -> F64 { within_half_turn(@heading).to_radians() }
 
 // The same direction, as more than -180 degrees and at most 180.
 fn within_half_turn(degrees: F64) -> F64 {
@@ -31,7 +33,7 @@ pub fn Motion.between(from: Pose, to: Pose) -> Motion {
   Motion { forward: east * sin + north * cos, rightward: east * cos - north * sin, turn }
 }
 
-pub fn Pose.after(self, motion: Motion) -> Pose {
+internal fn Pose.after(self, motion: Motion) -> Pose {
   halfway = @angle() + motion.turn / 2.0
   (sin, cos) = (halfway.sin(), halfway.cos())
   chord = motion.scaled(chord_per_arc(motion.turn))

@@ -1,4 +1,4 @@
-import ./shapes { rectangle }
+import ./ground/shapes { rectangle }
 
 fn Field.has(self, x: F64, y: F64) -> Bool {
   @grid.cell_at(Point { x, y }) is some((column, row)) and @cells.has(column, row)

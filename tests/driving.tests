@@ -1,0 +1,26 @@
+// Helpers for the tests that use the package as a caller would.
+import coverage { Boom, Field, Painter, Point, Pose, Treatment }
+import ../ground/shapes { rectangle }
+
+pub fn pose(x: F64, y: F64, heading: F64) -> Pose { Pose { x, y, heading } }
+
+// A square field with its south-west corner at (0, 0), in cells of 10 cm.
+pub fn square_job(side: F64, take boom: Boom, start: Pose) -> Painter {
+  Painter.new(Field.new(rectangle(0.0, 0.0, side, side)), boom, start)
+}
+
+pub fn ahead_of(from: Pose, metres: F64) -> Pose {
+  angle = from.heading.to_radians()
+  pose(from.x + metres * angle.sin(), from.y + metres * angle.cos(), from.heading)
+}
+
+// The pose after turning clockwise about a point.
+pub fn turned(from: Pose, centre: Point, degrees: F64) -> Pose {
+  (sin, cos) = (degrees.to_radians().sin(), degrees.to_radians().cos())
+  (x, y) = (from.x - centre.x, from.y - centre.y)
+  pose(centre.x + x * cos + y * sin, centre.y - x * sin + y * cos, from.heading + degrees)
+}
+
+pub fn treatment(painter: Painter, x: F64, y: F64) -> Treatment? {
+  painter.treatment_at(Point { x, y })
+}

@@ -1,0 +1,106 @@
+import coverage { Boom, Field, Painter, Point, Totals }
+import math { pi }
+import ../ground/shapes { rectangle }
+import ./driving { ahead_of, pose, square_job, treatment, turned }
+
+const all_on = [true; 4]
+
+test "passes side by side treat a field exactly once" {
+  // The second offset puts the seams exactly on the cells' centres.
+  offset = each(0.0, 0.05, 0.013)
+  var painter = square_job(20.0, Boom.even(6.0, 4), pose(0.0, 0.0, 0.0))
+  for pass in 0..4 {
+    x = 2.0 + offset + 6.0 * F64(pass)
+    painter.jump_to(if pass % 2 == 0 { pose(x, -1.0, 0.0) } else { pose(x, 21.0, 180.0) })
+    for _ in 0..90 { painter.move_to(ahead_of(painter.pose, 0.25), all_on) }
+  }
+
+  expect painter.totals() == Totals { field: 40_000, untreated: 0, once: 40_000, repeated: 0 }
+}
+
+test "a pass at any heading, in steps of any length, has no gap and no overlap" (
+  heading: u16,
+  steps: List<u8>,
+) {
+  // The boom is wider than the field, so any cell that isn't treated once is a fault in a seam.
+  start = ahead_of(pose(2.5, 2.5, F64(heading) / 4.0), -4.0)
+  var painter = square_job(5.0, Boom.new([3.0, 1.0, 0.7, 3.3]), start)
+  for step in steps {
+    painter.move_to(ahead_of(painter.pose, F64(step) / 400.0), all_on)
+  }
+
+  painter.move_to(ahead_of(painter.pose, 8.0), all_on)
+  expect painter.totals().once == 2500
+}
+
+test "a section that's off leaves its strip, and a second pass doubles the rest" {
+  var painter = square_job(20.0, Boom.even(8.0, 4), pose(10.0, 0.0, 0.0))
+  painter.move_to(pose(10.0, 10.0, 0.0), [true, false, true, true])
+  expect treatment(painter, 7.0, 5.0) == :once and treatment(painter, 9.0, 5.0) == :untreated
+  expect treatment(painter, 7.0, -0.01) is none and treatment(painter, F64.nan(), 1.0) is none
+
+  // Reversing and then going forward again treats some ground three times.
+  painter.move_to(pose(10.0, 5.0, 0.0), all_on)
+  painter.move_to(pose(10.0, 6.0, 0.0), all_on)
+  expect painter.totals() == Totals { field: 40_000, untreated: 33_000, once: 3800, repeated: 3200 }
+  expect painter.area_of(3200).is_near(32.0, 1e-9)
+}
+
+test "a half turn on the spot treats a disc once, in one move or in many" {
+  moves = each(1, 7, 360)
+  var painter = square_job(20.0, Boom.even(12.0, 3), pose(10.0, 10.0, 0.0))
+  for move in 1..=moves {
+    painter.move_to(pose(10.0, 10.0, 180.0 * F64(move) / F64(moves)), [true; 3])
+  }
+
+  expect painter.totals().repeated == 0
+  expect (painter.area_of(painter.totals().once) - pi * 36.0).abs() < 0.3
+}
+
+test "in a tight turn the inner end sweeps backward, and doubles only what it really passes twice" {
+  var painter = square_job(20.0, Boom.even(8.0, 4), pose(10.0, 0.0, 0.0))
+  painter.move_to(pose(10.0, 10.0, 0.0), all_on)
+
+  // The pivot is in the middle of the third section, 3 m from the boom's right end.
+  for _ in 0..30 {
+    painter.move_to(turned(painter.pose, Point { x: 11.0, y: 10.0 }, 3.0), all_on)
+  }
+
+  totals = painter.totals()
+  expect (painter.area_of(totals.repeated) - pi * 9.0 / 4.0).abs() < 0.1
+  expect (painter.area_of(totals.once + totals.repeated) - 80.0 - pi * 25.0 / 4.0).abs() < 0.1
+}
+
+test "standing still paints nothing" {
+  var painter = square_job(20.0, Boom.even(8.0, 4), pose(10.05, 10.05, each(0.0, 45.0, 90.0)))
+  painter.move_to(painter.pose, all_on)
+  painter.move_to(pose(10.05, 10.05, painter.pose.heading + 360.0), all_on)
+  expect painter.totals().untreated == 40_000
+}
+
+test "a position that's refused changes nothing" {
+  var painter = square_job(20.0, Boom.even(8.0, 4), pose(10.0, 0.0, 0.0))
+  sections = each(all_on, [false; 4])
+  expect painter.move_to(pose(10.0, F64.nan(), 0.0), sections) fails :not_finite
+  expect painter.move_to(pose(10.0, 5.0, F64.infinity()), sections) fails :not_finite
+  expect painter.move_to(pose(10.0, 1e6, 0.0), sections) fails :too_far
+  expect painter.jump_to(pose(-1e308, 0.0, 0.0)) fails :too_far
+  expect painter.totals().untreated == 40_000
+  painter.move_to(pose(10.0, 10.0, 0.0), all_on)
+  expect painter.totals().once == 8000
+}
+
+test "any numbers at all are either painted or refused" (x: F64, y: F64, heading: F64) {
+  field = Field.new(rectangle(0.0, 0.0, 200.0, 200.0), cell_size: 10.0)
+  var painter = Painter.new(field, Boom.even(40.0, 1), pose(100.0, 100.0, 0.0))
+  painter.move_to(pose(x, y, heading), [true]) catch _ { expect painter.totals().untreated == 400 }
+  totals = painter.totals()
+  expect totals.untreated >= 0 and totals.once >= 0 and totals.repeated >= 0
+}
+
+test "tiles are allocated only where the boom has been" {
+  var painter = square_job(500.0, Boom.even(8.0, 4), pose(10.0, 0.0, 0.0))
+  before = painter.tile_bytes()
+  painter.move_to(pose(10.0, 6.0, 0.0), all_on)
+  expect 0 < painter.tile_bytes() - before < 2000
+}
