@@ -10,12 +10,17 @@ import ./field as fields
 import ./ground/grid
 import ./ground/problem
 import ./machine/boom as booms { Sweep, check_pose }
+import ./machine/course { Course }
 import ./machine/motion { Motion }
+import ./machine/switching
 import ./raster/strips { Cutter }
 import ./raster/tiles { Bitmap }
 
 pub type Boom = booms.Boom
 pub type Field = fields.Field
+pub type GroundAhead = switching.GroundAhead
+pub type LookAhead = switching.LookAhead
+pub type Percent = switching.Percent
 pub type Point = grid.Point
 pub type Pose = motion.Pose
 pub type Problem = problem.Problem
@@ -32,12 +37,20 @@ pub type Painter {
   boom: Boom,
   treated: Bitmap,
   doubled: Bitmap,
+  course: Course,
   pub readonly pose: Pose,
 }
 
 pub fn Painter.new(take field: Field, take boom: Boom, start: Pose) -> Painter fails Problem {
   check_pose(boom, field.grid, start)
-  Painter { field, boom, treated: Bitmap.new(), doubled: Bitmap.new(), pose: start }
+  Painter {
+    field,
+    boom,
+    treated: Bitmap.new(),
+    doubled: Bitmap.new(),
+    course: Course.straight_from(start),
+    pose: start,
+  }
 }
 
 // Moves the boom, and paints the strip of each section that was on during the move.
@@ -51,6 +64,7 @@ pub fn Painter.move_to(edit self, pose: Pose, sections_on: [Bool]) fails Problem
     paint(sweep, sections_on, @field.cells, edit @treated, edit @doubled)
   }
 
+  @course.follow(pose, @boom.width)
   @pose = pose
 }
 
@@ -60,6 +74,7 @@ pub fn Painter.jump_to(edit self, pose: Pose) fails Problem {
   claim identical(@treated, old @treated) and identical(@doubled, old @doubled)
 
   check_pose(@boom, @field.grid, pose)
+  @course = Course.straight_from(pose)
   @pose = pose
 }
 
@@ -80,6 +95,44 @@ simd fn paint(
       })
     }
   }
+}
+
+// Says which sections should be on for the next move.
+pub fn Painter.sections_wanted(self, look: LookAhead) -> List<Bool> fails Problem {
+  @ground_ahead(look).map(ground => look.allows(ground))
+}
+
+// Counts the cells that each section would sweep if the machine held its course, turn and all.
+pub fn Painter.ground_ahead(self, look: LookAhead) -> List<GroundAhead> fails Problem {
+  if not (is_distance(look.length) and is_distance(look.skip)) { fail Problem.bad_look_ahead }
+  (from, to, motion) = @course.stretch(@pose, look.skip, max(look.length, @field.grid.cell_size))
+  survey(Sweep.new(@boom, @field.grid, from, to, motion), @boom.sections(), @field.cells, @treated)
+}
+
+fn is_distance(metres: F64) -> Bool { metres >= 0.0 and metres.is_finite() }
+
+simd fn survey(sweep: Sweep, sections: Int, field: Bitmap, treated: Bitmap) -> List<GroundAhead> {
+  var cutter = Cutter.new(), grounds = List.filled(sections, GroundAhead {})
+  for section, edit ground in grounds {
+    var all = 0, inside = 0, done = 0
+    for piece in 0..sweep.pieces {
+      cutter.each_stencil(sweep.strip(piece, section), (edit stencil) => {
+        all += stencil.count()
+        inside += stencil.count_in(field)
+        done += stencil.count_in(treated)
+      })
+    }
+
+    // A thin strip can fall between the cells' centres, and its section mustn't flicker for that.
+    if all == 0 {
+      (column, row) = sweep.strip(sweep.pieces - 1, section).last_cell()
+      (all, inside, done) = (1, Int(field.has(column, row)), Int(treated.has(column, row)))
+    }
+
+    ground = GroundAhead { untreated: inside - done, treated: done, outside: all - inside }
+  }
+
+  grounds
 }
 
 // Takes constant time.

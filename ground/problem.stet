@@ -7,6 +7,7 @@ pub type Problem =
   | field_too_large
   | too_far
   | bad_boom
+  | bad_look_ahead
 
 Problem is Shown {
   fn text(self) -> Text {
@@ -18,6 +19,7 @@ Problem is Shown {
       :field_too_large => "the field is over 524,288 cells across, so it needs a larger cell size"
       :too_far => "a position is over 1,048,576 cells from the field's south-west corner"
       :bad_boom => "a boom needs at least one section, each a positive number of metres wide"
+      :bad_look_ahead => "a look-ahead's length and skip must be finite, and not negative"
     }
   }
 }

@@ -2,11 +2,19 @@
 //
 // Each of the four edges flips the cells to its east, which leaves just those inside. That needs no
 // sorting, and no special case for a strip that's dented, or twisted into two triangles.
-import ./edges { Edge, GridPoint }
+import ./edges { Edge, GridPoint, units_per_cell }
 import ./tiles { Stencil, bits_from, tile_shift, tile_side }
 
 // Where a section's two ends were, and where they've moved to.
 pub data Strip { old_left: GridPoint, old_right: GridPoint, left: GridPoint, right: GridPoint }
+
+// The column and row of the cell under the middle of the section, where the strip ends.
+pub fn Strip.last_cell(self) -> (Int, Int) {
+  (
+    (@left.x + @right.x + units_per_cell).floor_div(2 * units_per_cell),
+    (@left.y + @right.y + units_per_cell).floor_div(2 * units_per_cell),
+  )
+}
 
 // Where one edge crosses the rows `first..end` of a row of tiles.
 type Crossings { first: Int = 0, end: Int = 0, columns: [Int; tile_side] = [0; tile_side] }
