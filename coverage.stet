@@ -13,6 +13,7 @@ import ./machine/boom as booms { Sweep, check_pose }
 import ./machine/course { Course }
 import ./machine/motion { Motion }
 import ./machine/switching
+import ./raster/clusters { Cluster }
 import ./raster/strips { Cutter }
 import ./raster/tiles { Bitmap }
 
@@ -30,6 +31,11 @@ pub type Treatment = untreated | once | repeated
 
 // Numbers of cells. `Painter.area_of` turns one into square metres.
 pub data Totals { field: Int, untreated: Int, once: Int, repeated: Int }
+
+// Cells that were all missed, or all doubled, and that touch at their sides or corners. `area` is
+// in square metres. `inside` is the centre of one of the cells, which the middle of the bounding
+// box needn't be.
+pub data Patch { cells: Int, area: F64, south_west: Point, north_east: Point, inside: Point }
 
 // One machine's work on one field. `treated` lies within the field, and `doubled` within `treated`.
 pub type Painter {
@@ -146,6 +152,30 @@ pub fn Painter.totals(self) -> Totals {
     once: @treated.count - @doubled.count,
     repeated: @doubled.count,
   }
+}
+
+// The untreated ground, largest patch first. Patches under `min_area` square metres are left out.
+pub fn Painter.missed_patches(self, min_area: F64 = 0.0) -> List<Patch> {
+  @patches_of(clusters.find(@field.cells, @treated), min_area)
+}
+
+// The same, for ground that was treated twice or more.
+pub fn Painter.doubled_patches(self, min_area: F64 = 0.0) -> List<Patch> {
+  @patches_of(clusters.find(@doubled, Bitmap.new()), min_area)
+}
+
+fn Painter.patches_of(self, take found: List<Cluster>, min_area: F64) -> List<Patch> {
+  require not min_area.is_nan()
+
+  found.retain(cluster => @area_of(cluster.cells) >= min_area)
+  found.sort_by_int(cluster => -cluster.cells)
+  found.map(cluster => Patch {
+    cells: cluster.cells,
+    area: @area_of(cluster.cells),
+    south_west: @field.grid.point_at(F64(cluster.west), F64(cluster.south)),
+    north_east: @field.grid.point_at(F64(cluster.east), F64(cluster.north)),
+    inside: @field.grid.point_at(F64(cluster.first_column) + 0.5, F64(cluster.south) + 0.5),
+  })
 }
 
 // The area of a number of cells, in square metres.

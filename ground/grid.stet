@@ -27,5 +27,10 @@ pub fn Grid.cell_at(self, point: Point) -> (Int, Int)? {
   (column, row)
 }
 
+// The point that's some number of cells east and north of the origin.
+pub fn Grid.point_at(self, columns: F64, rows: F64) -> Point {
+  Point { x: @origin.x + columns * @cell_size, y: @origin.y + rows * @cell_size }
+}
+
 // In square metres.
 pub fn Grid.area_of(self, cells: Int) -> F64 { F64(cells) * @cell_size * @cell_size }

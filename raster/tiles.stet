@@ -48,6 +48,8 @@ pub fn Bitmap.new() -> Bitmap {
 
 fn empty_tile() -> Tile { Tile { rows: [0; tile_side], count: 0 } }
 
+pub fn Tile.is_full(self) -> Bool { @count == tile_cells }
+
 pub fn Bitmap.has(self, column: Int, row: Int) -> Bool {
   ((@word(column >> tile_shift, row) >> (column & (tile_side - 1))) & 1) == 1
 }
@@ -64,6 +66,20 @@ pub inline fn Bitmap.tile(self, tile_x: Int, tile_y: Int) -> read Tile {
 inline fn Bitmap.slot(self, tile_x: Int, tile_y: Int) -> u32 {
   band = @bands.get(tile_y) else return empty_slot
   band.slots.get(tile_x - band.first_x) else empty_slot
+}
+
+// Every cell is in a row of tiles from 0 up to this.
+pub fn Bitmap.tile_rows(self) -> Int { @bands.size }
+
+// The `tile_x` of each tile in a row that has any cells, from the west.
+pub fn Bitmap.tile_columns(self, tile_y: Int) -> List<Int> {
+  band = @bands[tile_y]
+  var columns = List<Int>()
+  for at, slot in band.slots {
+    if slot != empty_slot { columns.push(band.first_x + at) }
+  }
+
+  columns
 }
 
 // The memory that's been allocated for tiles and for finding them.
@@ -93,7 +109,7 @@ pub inline fn Bitmap.add(edit self, edit stencil: Stencil) -> Bool {
   }
 
   tile.count += added
-  if tile.count == tile_cells { @share_full(stencil.tile_x, stencil.tile_y) }
+  if tile.is_full() { @share_full(stencil.tile_x, stencil.tile_y) }
   @count += added
   repeated != 0
 }
@@ -152,6 +168,6 @@ pub inline fn Stencil.count_in(self, bitmap: Bitmap) -> Int {
 // Removes the stencil's cells that aren't in the bitmap.
 pub inline fn Stencil.clip_to(edit self, bitmap: Bitmap) {
   tile = bitmap.tile(@tile_x, @tile_y)
-  if tile.count == tile_cells { return }
+  if tile.is_full() { return }
   for row in @first..@end { @rows[row] &= tile.rows[row] }
 }

@@ -96,4 +96,11 @@ test "a cell is treated as often as a section passes over it" {
   expect totals.untreated == cells.count(cell => cell == :untreated)
   expect totals.once == cells.count(cell => cell == :once)
   expect totals.repeated == cells.count(cell => cell == :repeated)
+
+  // The patches account for the same cells.
+  (missed, doubled) = (painter.missed_patches(), painter.doubled_patches())
+  expect missed.sum(patch => patch.cells) == totals.untreated
+  expect doubled.sum(patch => patch.cells) == totals.repeated
+  expect missed.all(patch => painter.treatment_at(patch.inside) == :untreated)
+  expect doubled.all(patch => painter.treatment_at(patch.inside) == :repeated)
 }
