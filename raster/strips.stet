@@ -3,7 +3,7 @@
 // Each of the four edges flips the cells to its east, which leaves just those inside. That needs no
 // sorting, and no special case for a strip that's dented, or twisted into two triangles.
 import ./edges { Edge, GridPoint, units_per_cell }
-import ./tiles { Stencil, bits_from, tile_shift, tile_side }
+import ./tiles { Stencil, TileRow, bits_from, tile_shift, tile_side }
 
 // Where a section's two ends were, and where they've moved to.
 pub data Strip { old_left: GridPoint, old_right: GridPoint, left: GridPoint, right: GridPoint }
@@ -17,7 +17,7 @@ pub fn Strip.last_cell(self) -> (Int, Int) {
 }
 
 // Where one edge crosses the rows `first..end` of a row of tiles.
-type Crossings { first: Int = 0, end: Int = 0, columns: [Int; tile_side] = [0; tile_side] }
+type Crossings { first: TileRow = 0, end: TileRow = 0, columns: [i32; tile_side] = [0; tile_side] }
 
 // Working space, which is kept between strips so that it isn't cleared for each one.
 pub type Cutter { crossings: [Crossings; 4], stencil: Stencil }
@@ -65,11 +65,14 @@ inline fn Cutter.find_crossings(
     edit crossings = @crossings[index]
     first = max(from, side.first_row())
     end = min(to, side.end_row())
+    if first >= end {
+      crossings.end = 0
+      continue
+    }
+
     crossings.first = first - base
     crossings.end = end - base
-    if first >= end { continue }
-
-    side.each_crossing(first, end, (row, column) => { crossings.columns[row - base] = column })
+    side.each_crossing(first, end, (row, column) => { crossings.columns[row - base] = i32(column) })
     at_first = crossings.columns[first - base]
     at_last = crossings.columns[end - 1 - base]
     west = min(west, min(at_first, at_last))
@@ -87,10 +90,10 @@ inline fn Cutter.cut(edit self, tile_x: Int, tile_y: Int, first: Int, end: Int) 
   stencil.end = end
   stencil.rows = [0; tile_side]
 
-  left = tile_x * tile_side
+  left = i32(tile_x * tile_side)
   for crossings in @crossings {
     for row in crossings.first..crossings.end {
-      stencil.rows[row] ^= bits_from(crossings.columns[row] - left)
+      stencil.rows[row] ^= bits_from(Int(crossings.columns[row]) - left)
     }
   }
 }
