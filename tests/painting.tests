@@ -71,6 +71,27 @@ test "in a tight turn the inner end sweeps backward, and doubles only what it re
   expect (painter.area_of(totals.once + totals.repeated) - 80.0 - pi * 25.0 / 4.0).abs() < 0.1
 }
 
+test "a full circle closes on itself with no gap and no overlap" {
+  (moves, direction) = (each(3, 50, 1000), each(1.0, -1.0))
+  centre = Point { x: 10.0, y: 10.0 }
+  start = turned(pose(10.0 - 6.0 * direction, 10.0, 0.0), centre, each(0.0, 45.0, 12.3))
+  var painter = square_job(20.0, Boom.even(6.0, 4), start)
+  for move in 1..=moves {
+    painter.move_to(turned(start, centre, direction * 360.0 * F64(move) / F64(moves)), all_on)
+  }
+
+  expect painter.totals().repeated == 0
+  expect painter.missed_patches().size == 2  // The middle of the ring, and the ground around it.
+  expect (painter.area_of(painter.totals().once) - pi * (81.0 - 9.0)).abs() < 0.5
+}
+
+test "one move may cross the whole grid, but its arc may not leave it" {
+  var painter = square_job(20.0, Boom.even(8.0, 1), pose(-100_000.0, 10.0, 90.0))
+  painter.move_to(pose(100_000.0, 10.0, 90.0), [true])
+  expect painter.move_to(pose(100_000.0, -20_000.0, 270.0), [true]) fails :too_far
+  expect painter.totals() == Totals { field: 40_000, untreated: 24_000, once: 16_000, repeated: 0 }
+}
+
 test "standing still paints nothing" {
   var painter = square_job(20.0, Boom.even(8.0, 4), pose(10.05, 10.05, each(0.0, 45.0, 90.0)))
   painter.move_to(painter.pose, all_on)
