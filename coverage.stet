@@ -61,9 +61,10 @@ pub fn Painter.new(take field: Field, take boom: Boom, start: Pose) -> Painter f
 
 // Moves the boom, and paints the strip of each section that was on during the move.
 pub fn Painter.move_to(edit self, pose: Pose, sections_on: [Bool]) fails Problem {
-  require sections_on.size == @boom.sections()
   claim if fails { identical(self, old self) } else { identical(@pose, pose) }
+  claim if sections_on.size != @boom.sections() { fails :wrong_section_count }
 
+  if sections_on.size != @boom.sections() { fail Problem.wrong_section_count }
   check_pose(@boom, @field.grid, pose)
   if sections_on.has(true) {
     sweep = Sweep.new(@boom, @field.grid, @pose, pose, Motion.between(@pose, pose))
@@ -155,18 +156,17 @@ pub fn Painter.totals(self) -> Totals {
 }
 
 // The untreated ground, largest patch first. Patches under `min_area` square metres are left out.
-pub fn Painter.missed_patches(self, min_area: F64 = 0.0) -> List<Patch> {
+pub fn Painter.missed_patches(self, min_area: F64 = 0.0) -> List<Patch> fails Problem {
   @patches_of(clusters.find(@field.cells, @treated), min_area)
 }
 
 // The same, for ground that was treated twice or more.
-pub fn Painter.doubled_patches(self, min_area: F64 = 0.0) -> List<Patch> {
+pub fn Painter.doubled_patches(self, min_area: F64 = 0.0) -> List<Patch> fails Problem {
   @patches_of(clusters.find(@doubled, Bitmap.new()), min_area)
 }
 
 fn Painter.patches_of(self, take found: List<Cluster>, min_area: F64) -> List<Patch> {
-  require not min_area.is_nan()
-
+  if min_area.is_nan() { fail Problem.bad_min_area }
   found.retain(cluster => @area_of(cluster.cells) >= min_area)
   found.sort_by_int(cluster => -cluster.cells)
   found.map(cluster => Patch {

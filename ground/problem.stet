@@ -8,6 +8,8 @@ pub type Problem =
   | too_far
   | bad_boom
   | bad_look_ahead
+  | wrong_section_count
+  | bad_min_area
 
 Problem is Shown {
   fn text(self) -> Text {
@@ -20,6 +22,8 @@ Problem is Shown {
       :too_far => "a position is over 1,048,576 cells from the field's south-west corner"
       :bad_boom => "a boom needs at least one section, each a positive number of metres wide"
       :bad_look_ahead => "a look-ahead's length and skip must be finite, and not negative"
+      :wrong_section_count => "a move needs one Bool for each of the boom's sections"
+      :bad_min_area => "the least area of a patch must be a number"
     }
   }
 }

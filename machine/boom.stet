@@ -27,7 +27,8 @@ pub fn Boom.new(widths: [F64]) -> Boom fails Problem {
 }
 
 // A boom whose sections are all the same width.
-pub fn Boom.even(width: F64, sections: Size) -> Boom fails Problem {
+pub fn Boom.even(width: F64, sections: Int) -> Boom fails Problem {
+  if sections < 1 { fail Problem.bad_boom }
   Boom.new(List.filled(sections, width / F64(sections)))
 }
 

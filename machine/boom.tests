@@ -30,5 +30,5 @@ test "a turn is cut into pieces that stay within a sixteenth of a cell of the ar
 test "a boom that makes no sense is refused" {
   expect Boom.new([]) fails :bad_boom
   expect Boom.new([1.0, each(0.0, -0.5, F64.nan(), F64.infinity())]) fails :bad_boom
-  expect Boom.even(24.0, 0) fails :bad_boom
+  expect Boom.even(24.0, each(0, -1)) fails :bad_boom
 }

@@ -111,6 +111,13 @@ test "a position that's refused changes nothing" {
   expect painter.totals().once == 8000
 }
 
+test "a move with the wrong number of sections is refused, and changes nothing" {
+  var painter = square_job(20.0, Boom.even(8.0, 4), pose(10.0, 0.0, 0.0))
+  sections = List.filled(each(0, 3, 5), each(true, false))
+  expect painter.move_to(pose(10.0, 5.0, 0.0), sections) fails :wrong_section_count
+  expect painter.totals().untreated == 40_000 and painter.pose == pose(10.0, 0.0, 0.0)
+}
+
 test "any numbers at all are either painted or refused" (x: F64, y: F64, heading: F64) {
   field = Field.new(rectangle(0.0, 0.0, 200.0, 200.0), cell_size: 10.0)
   var painter = Painter.new(field, Boom.even(40.0, 1), pose(100.0, 100.0, 0.0))

@@ -37,3 +37,11 @@ test "an untouched field is one missed patch, and a perfect job has none" {
   perfect = passes_at([1010.0, 1030.0, 1050.0, 1070.0, 1090.0])
   expect perfect.missed_patches().is_empty() and perfect.doubled_patches().is_empty()
 }
+
+test "a least area that isn't a number is refused" {
+  painter = passes_at([1010.0, 1020.0])
+  expect painter.missed_patches(min_area: F64.nan()) fails :bad_min_area
+  expect painter.doubled_patches(min_area: F64.nan()) fails :bad_min_area
+  expect painter.missed_patches(min_area: -1.0) == painter.missed_patches()
+  expect painter.missed_patches(min_area: F64.infinity()).is_empty()
+}
