@@ -45,3 +45,24 @@ test "a least area that isn't a number is refused" {
   expect painter.missed_patches(min_area: -1.0) == painter.missed_patches()
   expect painter.missed_patches(min_area: F64.infinity()).is_empty()
 }
+
+test "small doubled patches can be left out too" {
+  painter = passes_at([1010.0, 1029.0, 1046.0])
+  (wide, narrow) = (stripe(1036.0, 1039.0), stripe(1019.0, 1020.0))
+  expect painter.doubled_patches() == [wide, narrow]
+  expect painter.doubled_patches(min_area: 80.0) == [wide, narrow]
+  expect painter.doubled_patches(min_area: 80.1) == [wide]
+  expect painter.doubled_patches(min_area: 240.1).is_empty()
+}
+
+test "patches of equal size are listed from south to north, and then from west to east" {
+  var painter = passes_at([])
+  for (x, y) in [(1015.0, 2050.0), (1080.0, 2010.0), (1050.0, 2050.0), (1040.0, 2010.0)] {
+    painter.jump_to(pose(x, y, 0.0))
+    painter.move_to(pose(x, y + 5.0, 0.0), [true])
+    painter.move_to(pose(x, y, 0.0), [true])
+  }
+
+  expect painter.doubled_patches().map(patch => (patch.south_west.x, patch.south_west.y))
+    == [(1030.0, 2010.0), (1070.0, 2010.0), (1005.0, 2050.0), (1040.0, 2050.0)]
+}

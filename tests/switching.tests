@@ -24,6 +24,19 @@ test "a section is on at the limit, and off above it" {
   expect painter.sections_wanted(LookAhead { length: 1.0, treated_limit: 100 }) == all_on
 }
 
+test "both limits are a half unless they're chosen" {
+  var painter = job_with_one_pass()
+  look = LookAhead { length: 1.0 }
+  expect look.skip == 0.0 and look.treated_limit == 50 and look.outside_limit == 50
+
+  // The second section has half of its ground treated or outside, and then a little more.
+  x = each(11.0, 1.0)
+  painter.jump_to(pose(x, 5.0, 0.0))
+  expect painter.sections_wanted(look)[1]
+  painter.jump_to(pose(x - 0.1, 5.0, 0.0))
+  expect not painter.sections_wanted(look)[1]
+}
+
 test "skip moves the ground ahead, so that a slow gate shuts and opens in time" {
   var painter = job_with_one_pass()
   slow = LookAhead { length: 0.5, skip: 2.0 }

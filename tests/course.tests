@@ -1,0 +1,154 @@
+// Which ground a look-ahead covers.
+import coverage { Boom, Field, GroundAhead, LookAhead, Painter, Point, Pose }
+import math { pi }
+import ../ground/shapes { rectangle }
+import ./driving { ahead_of, pose, square_job, turned }
+
+const all_off = [false; 4]
+
+// Everything south of y = 10 is treated, and the boom is on that line, facing north.
+fn job_treated_behind() -> Painter {
+  var painter = square_job(20.0, Boom.even(8.0, 4), pose(10.0, 0.0, 0.0))
+  painter.move_to(pose(10.0, 10.0, 0.0), [true; 4])
+  painter
+}
+
+fn is_looking_back(painter: Painter) -> Bool {
+  painter.ground_ahead(LookAhead { length: 2.0 }).all(ground => ground.untreated < ground.treated)
+}
+
+// Treats a narrow diagonal band and a wide one, so that ground elsewhere has other counts.
+fn job_with_bands(start: Pose) -> Painter {
+  var painter = square_job(20.0, Boom.even(8.0, 4), start)
+  for (x, heading, sections) in [
+    (2.0, 30.0, [true; 4]),
+    (24.0, -50.0, [false, true, false, true]),
+  ] {
+    painter.jump_to(pose(x, -3.0, heading))
+    painter.move_to(ahead_of(painter.pose, 40.0), sections)
+  }
+
+  painter.jump_to(start)
+  painter
+}
+
+// Checks the look-ahead against driving on, with one section on from `from` to `to`.
+fn check_comes_true(take painter: Painter, look: LookAhead, from: Pose, to: Pose) {
+  section = each(0..4)
+  ground = painter.ground_ahead(look)[section]
+
+  var fresh = square_job(20.0, Boom.even(8.0, 4), from)
+  fresh.move_to(to, List.filled_by(4, at => at == section))
+  expect ground.untreated + ground.treated == fresh.totals().once
+
+  before = painter.totals()
+  painter.jump_to(from)
+  painter.move_to(to, List.filled_by(4, at => at == section))
+  expect ground.untreated == before.untreated - painter.totals().untreated
+}
+
+test "a skip follows the turn, going forward or back" {
+  (radius, direction) = (each(0.0, 1.0, -3.0, 6.0, -12.0), each(1.0, -1.0))
+  var painter = job_with_bands(pose(11.013, 8.027, 0.0))
+  pivot = Point { x: 11.013 + radius, y: 8.027 }
+
+  // One metre's turn. A radius under half the boom's width counts as half the width.
+  degrees = direction * (1.0 / max(radius.abs(), 4.0)).to_degrees().copysign(radius)
+  painter.move_to(turned(painter.pose, pivot, degrees), all_off)
+  from = turned(painter.pose, pivot, 3.0 * degrees)
+
+  // An arc of 2 m would need exactly five pieces, so rounding could draw the two differently.
+  to = turned(painter.pose, pivot, 4.9 * degrees)
+  check_comes_true(painter, LookAhead { length: 1.9, skip: 3.0 }, from, to)
+}
+
+test "a skip follows a straight course, even in reverse or sliding down a slope" {
+  (east, north) = each((0.0, 1.0), (0.0, -1.0), (0.6, 0.8), (-0.8, -0.6))
+  var painter = job_with_bands(pose(11.013 - east, 8.027 - north, 0.0))
+  painter.move_to(pose(11.013, 8.027, 0.0), all_off)
+  from = pose(11.013 + 3.0 * east, 8.027 + 3.0 * north, 0.0)
+  to = pose(11.013 + 5.0 * east, 8.027 + 5.0 * north, 0.0)
+  check_comes_true(painter, LookAhead { length: 2.0, skip: 3.0 }, from, to)
+}
+
+test "the course is measured again after 25 cm, and no sooner" {
+  var painter = job_treated_behind()
+  for y in [9.875, 9.751] {
+    painter.move_to(pose(10.0, y, 0.0), all_off)
+    expect not is_looking_back(painter)
+  }
+
+  painter.move_to(pose(10.0, 9.75, 0.0), all_off)
+  expect is_looking_back(painter)
+}
+
+test "after a change of direction, the course lags by no more than 50 cm" {
+  var painter = job_treated_behind()
+  turning_point = 10.0 + F64(each(0..64)) / 128.0
+  while painter.pose.y < turning_point {
+    painter.move_to(ahead_of(painter.pose, 1.0 / 128.0), all_off)
+  }
+
+  for _ in 0..64 {
+    painter.move_to(ahead_of(painter.pose, -1.0 / 128.0), all_off)
+  }
+
+  expect is_looking_back(painter)
+}
+
+test "a jump sets the course straight ahead, and it's measured from there" {
+  var painter = job_treated_behind()
+  painter.move_to(pose(10.0, 15.0, 0.0), all_off)
+  painter.move_to(pose(10.0, 14.0, 0.0), all_off)
+  painter.jump_to(pose(10.0, 10.0, 0.0))
+  expect not is_looking_back(painter)
+  painter.move_to(pose(10.0, 10.1, 0.0), all_off)
+  expect not is_looking_back(painter)
+}
+
+test "a look-ahead goes round a circle once, however long it is" {
+  direction = each(1.0, -1.0)
+  var painter = square_job(20.0, Boom.even(4.0, 1), pose(10.0 - 6.0 * direction, 10.0, 0.0))
+  painter.move_to(turned(painter.pose, Point { x: 10.0, y: 10.0 }, 10.0 * direction), [false])
+  laps = each(0.5, 0.9, 1.0, 1.1, 2.0, 1e9)
+  ground = painter.ground_ahead(LookAhead { length: laps * 12.0 * pi })[0]
+  expect (painter.area_of(ground.untreated) - min(laps, 1.0) * pi * (64.0 - 16.0)).abs() < 0.5
+}
+
+test "a look-ahead is at least one cell long" {
+  painter = job_treated_behind()
+  expect painter.ground_ahead(LookAhead { length: each(0.0, 0.04, 0.1) })
+    == [GroundAhead { untreated: 20 }; 4]
+}
+
+test "a strip with no cell's centre in it takes after the cell under its far end" {
+  // Only the cell from (5, 5) to (6, 6) is treated, and the one two north of it is a hole.
+  field = Field.new(rectangle(0.0, 0.0, 9.0, 9.0), [rectangle(5.0, 7.0, 6.0, 8.0)], cell_size: 1.0)
+  var painter = Painter.new(field, Boom.even(0.2, 1), pose(5.5, 5.0, 0.0))
+  painter.move_to(pose(5.5, 6.0, 0.0), [true])
+
+  (x, y, wanted) = each(
+    (5.2, 5.1, GroundAhead { treated: 1 }),
+    (5.95, 5.9, GroundAhead { treated: 1 }),
+    (4.95, 5.5, GroundAhead { untreated: 1 }),
+    (6.05, 5.5, GroundAhead { untreated: 1 }),
+    (5.2, 4.9, GroundAhead { untreated: 1 }),
+    (5.2, 6.1, GroundAhead { untreated: 1 }),
+    (5.2, 7.5, GroundAhead { outside: 1 }),
+    (-0.05, 5.5, GroundAhead { outside: 1 }),
+  )
+
+  painter.jump_to(pose(x, y - 2.0, 0.0))
+  expect painter.ground_ahead(LookAhead { length: 2.0 }) == [wanted]
+  expect painter.sections_wanted(LookAhead { length: 2.0 }) == [wanted.untreated == 1]
+}
+
+test "in a turn, that's the far end of the whole arc" {
+  // A circle of 10 m around a cell's corner misses every centre.
+  field = Field.new(rectangle(-20.0, -20.0, 20.0, 20.0), cell_size: 1.0)
+  var painter = Painter.new(field, Boom.even(0.001, 1), pose(-6.5, 7.0, 0.0))
+  painter.move_to(pose(-6.5, 8.0, 0.0), [true])
+  painter.jump_to(turned(pose(-10.0, 0.0, 0.0), Point { x: 0.0, y: 0.0 }, -10.0))
+  painter.move_to(pose(-10.0, 0.0, 0.0), [false])
+  expect painter.ground_ahead(LookAhead { length: 8.5 }) == [GroundAhead { treated: 1 }]
+}
