@@ -106,11 +106,28 @@ simd fn paint(
 
 // Says which sections should be on for the next move.
 pub fn Painter.sections_wanted(self, look: LookAhead) -> List<Bool> fails Problem {
+  // There's an answer for each section, from that section's own ground and the caller's limits.
+  claim succeeds == (@ground_ahead(look) succeeds)
+  claim if succeeds {
+    spec grounds = @ground_ahead(look)
+
+    result.size == @boom.sections() and every section, is_on in result {
+      ground = grounds[section]
+      field = ground.untreated + ground.treated
+      is_on
+        == (field > 0
+          and ground.treated * 100 <= look.treated_limit * field
+          and ground.outside * 100 <= look.outside_limit * (field + ground.outside))
+    }
+  }
+
   @ground_ahead(look).map(ground => look.allows(ground))
 }
 
 // Counts the cells that each section would sweep if the machine held its course, turn and all.
 pub fn Painter.ground_ahead(self, look: LookAhead) -> List<GroundAhead> fails Problem {
+  claim if succeeds { result.size == @boom.sections() }
+
   if not (is_distance(look.length) and is_distance(look.skip)) { fail Problem.bad_look_ahead }
   (from, to, motion) = @course.stretch(@pose, look.skip, max(look.length, @field.grid.cell_size))
   survey(Sweep.new(@boom, @field.grid, from, to, motion), @boom.sections(), @field.cells, @treated)
@@ -119,6 +136,8 @@ pub fn Painter.ground_ahead(self, look: LookAhead) -> List<GroundAhead> fails Pr
 fn is_distance(metres: F64) -> Bool { metres >= 0.0 and metres.is_finite() }
 
 simd fn survey(sweep: Sweep, sections: Int, field: Bitmap, treated: Bitmap) -> List<GroundAhead> {
+  claim result.size == sections
+
   var cutter = Cutter.new(), grounds = List.filled(sections, GroundAhead {})
   for section, edit ground in grounds {
     var all = 0, inside = 0, done = 0
