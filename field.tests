@@ -35,6 +35,7 @@ test "a field that makes no sense is refused" {
   expect Field.new(square[..2]) fails :too_few_corners
   expect Field.new(square, [[]]) fails :too_few_corners
   expect Field.new(rectangle(0.0, 0.0, F64.nan(), 1.0)) fails :not_finite
+  expect Field.new(square, [rectangle(0.0, 0.0, 1.0, F64.infinity())]) fails :not_finite
   expect Field.new(rectangle(0.0, 0.0, 10.0, 0.0)) fails :empty_field
   expect Field.new(square, [square]) fails :empty_field
   expect Field.new(square, [rectangle(0.0, 0.0, 1e9, 1.0)]) fails :too_far

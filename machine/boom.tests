@@ -27,6 +27,17 @@ test "a turn is cut into pieces that stay within a sixteenth of a cell of the ar
   }
 }
 
+test "so is a turn in which the boom slides sideways" {
+  // The boom points along a circle of 100 m, as a tangent does.
+  from = Pose { x: -100.0, y: 0.0, heading: 90.0 }
+  sweep = sweep_of(Boom.even(0.001, 1), from, Pose { x: 0.0, y: 100.0, heading: 180.0 })
+  for piece in 0..sweep.pieces {
+    strip = sweep.strip(piece, 0)
+    middle = F64(strip.old_left.x + strip.left.x).hypot(F64(strip.old_left.y + strip.left.y))
+    expect 100.0 - 1.0 / 16.0 <= middle / 2048.0 <= 100.0
+  }
+}
+
 test "a boom that makes no sense is refused" {
   expect Boom.new([]) fails :bad_boom
   expect Boom.new([1.0, each(0.0, -0.5, F64.nan(), F64.infinity())]) fails :bad_boom

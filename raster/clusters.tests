@@ -68,3 +68,20 @@ test "cells on either side of an empty tile don't touch" {
   cells = Set.of([(63, 63), (128, 63), (63, 128)])
   expect find(bitmap_of(cells), Bitmap.new()) == flood(cells)
 }
+
+test "a single cell is found among tiles that are full, or all but full" {
+  missed = each((64, 64), (127, 127), (100, 63), (0, 0), (191, 128))
+  var within = Bitmap.new(), except = Bitmap.new()
+  for at in 0..9 {
+    whole = Stencil { tile_x: at % 3, tile_y: at / 3, end: 64, rows: [u64.max_value(); 64] }
+    var added = copy whole, all_but_one = copy whole
+    if (missed.0 / 64, missed.1 / 64) == (whole.tile_x, whole.tile_y) {
+      all_but_one.rows[missed.1 % 64] ^= u64(1) << (missed.0 % 64)
+    }
+
+    _ = within.add(edit added)
+    _ = except.add(edit all_but_one)
+  }
+
+  expect find(within, except) == flood(Set.of([missed]))
+}

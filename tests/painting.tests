@@ -111,6 +111,19 @@ test "a position that's refused changes nothing" {
   expect painter.totals().once == 8000
 }
 
+test "a pose is refused if either end of the boom is off the grid" {
+  // The grid ends 1,048,576 cells from the field's corner, and each end is 4 m from the middle.
+  (east, heading) = (each(1.0, -1.0), each(0.0, 180.0))
+  (on_grid, off_grid) = (pose(east * 104_853.0, 0.0, heading), pose(east * 104_854.0, 0.0, heading))
+  expect square_job(20.0, Boom.even(8.0, 4), off_grid) fails :too_far
+  expect square_job(20.0, Boom.even(8.0, 4), pose(0.0, 0.0, F64.nan())) fails :not_finite
+
+  var painter = square_job(20.0, Boom.even(8.0, 4), on_grid)
+  expect painter.jump_to(off_grid) fails :too_far
+  expect painter.move_to(off_grid, each(all_on, [false; 4])) fails :too_far
+  expect painter.pose == on_grid
+}
+
 test "a move with the wrong number of sections is refused, and changes nothing" {
   var painter = square_job(20.0, Boom.even(8.0, 4), pose(10.0, 0.0, 0.0))
   sections = List.filled(each(0, 3, 5), each(true, false))
