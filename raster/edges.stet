@@ -3,6 +3,9 @@
 // A cell belongs to a shape if its centre does. A centre that's exactly on an edge belongs to the
 // shape to the east of it, or to the north if the edge is level. The answer doesn't depend on which
 // way the edge runs, so two shapes that share an edge give each cell along it to just one of them.
+import ./cells { Cell }
+
+part proofs/edges
 
 // Points are in 1024ths of a cell, and cell (column, row) has its centre at (column, row) * 1024.
 const unit_shift = 10
@@ -14,8 +17,19 @@ pub const max_coordinate = 1 << 30
 pub type Coordinate = Int where -max_coordinate <= it <= max_coordinate
 pub data GridPoint { x: Coordinate, y: Coordinate }
 
-// `south.y` is no more than `north.y`.
-pub type Edge { south: GridPoint, north: GridPoint }
+pub type Edge { pub readonly south: GridPoint, pub readonly north: GridPoint }
+  claim @south.y <= @north.y
+
+// Whether the edge between `a` and `b` crosses a cell's row, at the cell's centre or west of it.
+pub spec fn passes_west(a: GridPoint, b: GridPoint, cell: Cell) -> Bool {
+  (x, y) = (cell.column * units_per_cell, cell.row * units_per_cell)
+  (a.y <= y < b.y and leftness(a, b, x, y) <= 0) or (b.y <= y < a.y and leftness(a, b, x, y) >= 0)
+}
+
+// Positive if (x, y) is to the left of the line from `a` through `b`, and 0 if it's on it.
+pub spec fn leftness(a: GridPoint, b: GridPoint, x: Int, y: Int) -> Int {
+  (b.x - a.x) * (y - a.y) - (b.y - a.y) * (x - a.x)
+}
 
 pub inline fn Edge.between(a: GridPoint, b: GridPoint) -> Edge {
   if a.y <= b.y { Edge { south: a, north: b } } else { Edge { south: b, north: a } }
@@ -45,6 +59,10 @@ pub inline fn Edge.each_crossing(self, from: Int, to: Int, visit: fn(Int, Int)) 
   step = run.floor_div(rise)
   extra = (run - step * rise) * units_per_cell
   for row in from..to {
+    invariant 0 <= slack < divisor
+    invariant column * divisor - slack == @south.x * rise + (row * units_per_cell - @south.y) * run
+
+    prove column == @crossing(row) by { unfold @crossing(row) }
     visit(row, column)
     carries = slack < extra
     column += step + Int(carries)

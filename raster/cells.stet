@@ -1,0 +1,3 @@
+// What claims mean by a cell. None of this is compiled.
+
+pub spec data Cell { column: Int, row: Int }

@@ -1,0 +1,74 @@
+part of edges
+
+// The first column of a row whose centre is on the edge or east of it.
+pub spec fn Edge.crossing(self, row: Int) -> Int {
+  opaque
+
+  rise = @north.y - @south.y
+  if rise == 0 { 0 } else { @dividend(row).ceil_div(rise * units_per_cell) }
+}
+
+// Where the edge crosses a row, times how far it rises.
+spec fn Edge.dividend(self, row: Int) -> Int {
+  @south.x * (@north.y - @south.y) + (row * units_per_cell - @south.y) * (@north.x - @south.x)
+}
+
+// Whichever way an edge runs, it passes west of just the cells from its crossing on.
+pub proof fn crossing_is_exact(a: GridPoint, b: GridPoint, cell: Cell) {
+  spec (column, row) = (cell.column, cell.row)
+  spec edge = Edge.between(a, b)
+
+  claim passes_west(a, b, cell)
+    == (edge.first_row() <= row < edge.end_row() and edge.crossing(row) <= column)
+
+  unfold edge.crossing(row)
+  if a.y != b.y {
+    ceiling_is_least(edge.dividend(row), (edge.north.y - edge.south.y) * units_per_cell, column)
+  }
+}
+
+// An edge is straight, so it crosses a row between where it crosses the rows on either side.
+pub proof fn crossing_is_between(edge: Edge, low: Int, row: Int, high: Int) {
+  require low <= row <= high
+
+  claim edge.crossing(low) <= edge.crossing(row) <= edge.crossing(high)
+    or edge.crossing(high) <= edge.crossing(row) <= edge.crossing(low)
+
+  crossing_follows_slope(edge, low, row)
+  crossing_follows_slope(edge, row, high)
+}
+
+proof fn crossing_follows_slope(edge: Edge, low: Int, high: Int) {
+  require low <= high
+
+  claim if edge.south.x <= edge.north.x {
+    edge.crossing(low) <= edge.crossing(high)
+  } else {
+    edge.crossing(high) <= edge.crossing(low)
+  }
+
+  unfold edge.crossing(low)
+  unfold edge.crossing(high)
+  divisor = (edge.north.y - edge.south.y) * units_per_cell
+  if divisor > 0 {
+    if edge.south.x <= edge.north.x {
+      prove edge.dividend(low) <= edge.dividend(high)
+      ceiling_grows(edge.dividend(low), edge.dividend(high), divisor)
+    } else {
+      prove edge.dividend(high) <= edge.dividend(low)
+      ceiling_grows(edge.dividend(high), edge.dividend(low), divisor)
+    }
+  }
+}
+
+proof fn ceiling_is_least(dividend: Int, divisor: Int, n: Int) {
+  require divisor > 0
+
+  claim (dividend.ceil_div(divisor) <= n) == (dividend <= n * divisor)
+}
+
+proof fn ceiling_grows(low: Int, high: Int, divisor: Int) {
+  require low <= high, divisor > 0
+
+  claim low.ceil_div(divisor) <= high.ceil_div(divisor)
+}
