@@ -14,7 +14,7 @@ import ./machine/course { Course }
 import ./machine/motion { Motion }
 import ./machine/switching
 import ./raster/clusters { Cluster }
-import ./raster/strips { Cutter }
+import ./raster/strips { Cutter, Strip }
 import ./raster/tiles { Bitmap }
 
 pub type Boom = booms.Boom
@@ -95,11 +95,27 @@ simd fn paint(
   var cutter = Cutter.new()
   for piece in 0..sweep.pieces {
     for section, is_on in sections_on {
-      if not is_on { continue }
-      cutter.each_stencil(sweep.strip(piece, section), (edit stencil) => {
-        stencil.clip_to(field)
-        if treated.add(edit stencil) { _ = doubled.add(edit stencil) }
-      })
+      if is_on {
+        paint_strip(sweep.strip(piece, section), edit cutter, field, edit treated, edit doubled)
+      }
+    }
+  }
+}
+
+inline fn paint_strip(
+  strip: Strip,
+  edit cutter: Cutter,
+  field: Bitmap,
+  edit treated: Bitmap,
+  edit doubled: Bitmap,
+) {
+  (south, north) = strip.tile_rows()
+  for tile_y in south..north {
+    (west, east) = cutter.load(strip, tile_y)
+    for tile_x in west..east {
+      var stencil = cutter.cut(tile_x)
+      stencil.clip_to(field)
+      if treated.add(edit stencil) { _ = doubled.add(edit stencil) }
     }
   }
 }
@@ -142,11 +158,17 @@ simd fn survey(sweep: Sweep, sections: Int, field: Bitmap, treated: Bitmap) -> L
   for section, edit ground in grounds {
     var all = 0, inside = 0, done = 0
     for piece in 0..sweep.pieces {
-      cutter.each_stencil(sweep.strip(piece, section), (edit stencil) => {
-        all += stencil.count()
-        inside += stencil.count_in(field)
-        done += stencil.count_in(treated)
-      })
+      strip = sweep.strip(piece, section)
+      (south, north) = strip.tile_rows()
+      for tile_y in south..north {
+        (west, east) = cutter.load(strip, tile_y)
+        for tile_x in west..east {
+          stencil = cutter.cut(tile_x)
+          all += stencil.count()
+          inside += stencil.count_in(field)
+          done += stencil.count_in(treated)
+        }
+      }
     }
 
     // A thin strip can fall between the cells' centres, and its section mustn't flicker for that.

@@ -4,15 +4,21 @@ import ./plain { Spot, point_at, winding }
 // Adds one to a cell's count each time that a stencil has it.
 fn tally(strip: Strip, edit counts: Map<(Int, Int), Int>) {
   var cutter = Cutter.new()
-  cutter.each_stencil(strip, (edit stencil) => {
-    for row in stencil.first..stencil.end {
-      var word = stencil.rows[row]
-      while word != 0 {
-        counts.increment((stencil.tile_x * 64 + word.trailing_zeros(), stencil.tile_y * 64 + row))
-        word &= word - 1
-      }
+  (south, north) = strip.tile_rows()
+  for tile_y in south..north {
+    (west, east) = cutter.load(strip, tile_y)
+    for tile_x in west..east { tally_stencil(cutter.cut(tile_x), edit counts) }
+  }
+}
+
+fn tally_stencil(stencil: Stencil, edit counts: Map<(Int, Int), Int>) {
+  for row in stencil.first..stencil.end {
+    var word = stencil.rows[row]
+    while word != 0 {
+      counts.increment((stencil.tile_x * 64 + word.trailing_zeros(), stencil.tile_y * 64 + row))
+      word &= word - 1
     }
-  })
+  }
 }
 
 // Checks that the cells inside the ring were counted once each, and no others at all.

@@ -2,6 +2,7 @@
 //
 // A tile has memory of its own only while it's partly set. Empty tiles share one copy, and so do
 // full ones, so a large solid area costs little more than its outline.
+import ./cells { Cell }
 
 // A row of a tile is one word, whose lowest bit is the cell furthest west.
 pub const tile_shift = 6
@@ -22,6 +23,11 @@ pub data Stencil {
   first: TileRow = 0,
   end: TileRow = 0,
   rows: [u64; tile_side] = [0; tile_side],
+}
+
+pub spec fn Stencil.holds(self, cell: Cell) -> Bool {
+  row = cell.row - @tile_y * tile_side
+  @first <= row < @end and has_bit(@rows[row], cell.column - @tile_x * tile_side)
 }
 
 // Where to find each tile of one row of tiles, from `first_x` eastward.
