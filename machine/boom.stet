@@ -2,6 +2,7 @@
 import ../ground/grid { Grid, Point }
 import ../ground/problem { Problem }
 import ../raster/edges { GridPoint, max_coordinate, units_per_cell }
+import ../raster/seams { follows, is_beside }
 import ../raster/strips { Strip }
 import ./motion { Motion, Pose }
 
@@ -58,8 +59,54 @@ fn Placement.point(self, rightward: F64) -> Point {
 // which is why they leave no gap and don't overlap.
 pub type Sweep { points: List<GridPoint>, joints: Int, pub readonly pieces: Int }
 
+// Where a joint is after some of the pieces.
+spec fn Sweep.corner(self, pieces: Int, joint: Int) -> GridPoint {
+  at = pieces * @joints + joint
+  if 0 <= at < @points.size { @points[at] } else { GridPoint { x: 0, y: 0 } }
+}
+
+pub spec fn Sweep.swept(self, piece: Int, section: Int) -> Strip {
+  Strip {
+    old_left: @corner(piece, section),
+    old_right: @corner(piece, section + 1),
+    left: @corner(piece + 1, section),
+    right: @corner(piece + 1, section + 1),
+  }
+}
+
+// Within a move, each strip shares its sides with those around it.
+pub proof fn strips_share_their_seams(sweep: Sweep, piece: Int, section: Int) {
+  claim follows(sweep.swept(piece + 1, section), sweep.swept(piece, section))
+  claim is_beside(sweep.swept(piece, section), sweep.swept(piece, section + 1))
+}
+
+// A move's first strips start exactly where those of the move before it ended.
+pub proof fn moves_share_their_seams(
+  boom: Boom,
+  grid: Grid,
+  a: Pose,
+  b: Pose,
+  c: Pose,
+  first: Motion,
+  second: Motion,
+) {
+  claim if Sweep.new(boom, grid, a, b, first) returns earlier
+      and Sweep.new(boom, grid, b, c, second) returns later {
+    every section in 0..boom.sections() {
+      follows(later.swept(0, section), earlier.swept(earlier.pieces - 1, section))
+    }
+  }
+}
+
 // Follows `motion`, which has to lead from `from` to `to`.
 pub fn Sweep.new(boom: Boom, grid: Grid, from: Pose, to: Pose, motion: Motion) -> Sweep {
+  claim if succeeds {
+    result.pieces >= 1 and every joint in 0..boom.joints.size {
+      boom.is_joint(grid, from, joint, result.corner(0, joint))
+        and boom.is_joint(grid, to, joint, result.corner(result.pieces, joint))
+    }
+  }
+
   arc = motion.tip_travel(boom.width / 2.0) / grid.cell_size
   if not (arc <= F64(longest_arc)) { fail Problem.too_far }
 
@@ -71,6 +118,9 @@ pub fn Sweep.new(boom: Boom, grid: Grid, from: Pose, to: Pose, motion: Motion) -
   points.reserve((pieces + 1) * boom.joints.size)
   boom.place(grid, from, edit points)
   for piece in 1..pieces {
+    invariant points.size == piece * boom.joints.size
+    invariant every joint in 0..boom.joints.size { boom.is_joint(grid, from, joint, points[joint]) }
+
     boom.place(grid, from.after(motion.scaled(F64(piece) / F64(pieces))), edit points)
   }
 
@@ -78,12 +128,28 @@ pub fn Sweep.new(boom: Boom, grid: Grid, from: Pose, to: Pose, motion: Motion) -
   Sweep { points, joints: boom.joints.size, pieces }
 }
 
+spec fn Boom.is_joint(self, grid: Grid, pose: Pose, joint: Int, point: GridPoint) -> Bool {
+  0 <= joint < @joints.size
+    and grid.snap(Placement.of(pose).point(@joints[joint])) returns snapped
+    and snapped == point
+}
+
 fn Boom.place(self, grid: Grid, pose: Pose, edit points: List<GridPoint>) {
+  claim if succeeds {
+    points.size == old points.size + @joints.size
+      and (old points).is_prefix_of(points)
+      and every joint in 0..@joints.size {
+        @is_joint(grid, pose, joint, points[old points.size + joint])
+      }
+  }
+
   place = Placement.of(pose)
   for joint in @joints { points.push(grid.snap(place.point(joint))) }
 }
 
 pub inline fn Sweep.strip(self, piece: Int, section: Int) -> Strip {
+  claim result == @swept(piece, section)
+
   before = piece * @joints + section
   after = before + @joints
   Strip {
