@@ -2,7 +2,9 @@
 //
 // A tile has memory of its own only while it's partly set. Empty tiles share one copy, and so do
 // full ones, so a large solid area costs little more than its outline.
-import ./cells { Cell }
+import ./cells { Cell, Place, all_cells, count_words, reach, words_hold }
+
+part proofs/tiles
 
 // A row of a tile is one word, whose lowest bit is the cell furthest west.
 pub const tile_shift = 6
@@ -14,7 +16,8 @@ const full_slot: u32 = 1
 
 pub type TileRow = Int where 0 <= it <= tile_side
 
-pub data Tile { rows: [u64; tile_side], count: Int }
+pub type Tile { pub readonly rows: [u64; tile_side], pub readonly count: Int }
+  claim @count == @rows.sum(word => word.count_ones())
 
 // Some cells of one tile. Only the rows in `first..end` count, and the others may hold anything.
 pub data Stencil {
@@ -33,11 +36,57 @@ pub spec fn Stencil.holds(self, cell: Cell) -> Bool {
 // Where to find each tile of one row of tiles, from `first_x` eastward.
 type Band { first_x: Int = 0, slots: List<u32> = [] }
 
+spec fn Band.slot(self, tile_x: Int) -> u32 {
+  if 0 <= tile_x - @first_x < @slots.size { @slots[tile_x - @first_x] } else { empty_slot }
+}
+
+spec fn slot_in(bands: [Band], place: Place) -> u32 {
+  if 0 <= place.y < bands.size { bands[place.y].slot(place.x) } else { empty_slot }
+}
+
 pub type Bitmap {
   bands: List<Band>,
   tiles: List<Tile>,
   spare_slots: List<u32>,
   pub readonly count: Int,
+}
+  // The count is the number of cells that are set.
+  claim @count == all_cells().count(cell => @holds(cell))
+  claim every place: Place {
+    if slot_in(@bands, place) != empty_slot { is_in_reach(place.x, place.y) }
+  }
+  // The two shared tiles are never written.
+  claim @tiles.size > full_slot and every row in 0..tile_side {
+    @tiles[empty_slot].rows[row] == 0 and @tiles[full_slot].rows[row] == u64.max_value()
+  }
+  // Any other slot is used for one tile at most, or else is spare just once.
+  claim every place: Place { slot_in(@bands, place) < @tiles.size }
+  claim every a: Place {
+    every b: Place {
+      if slot_in(@bands, a) == slot_in(@bands, b) and slot_in(@bands, a) > full_slot { a == b }
+    }
+  }
+  claim every slot in @spare_slots {
+    full_slot < slot < @tiles.size and every place: Place { slot_in(@bands, place) != slot }
+  }
+  claim every j in 0..@spare_slots.size {
+    every i in 0..j { @spare_slots[i] != @spare_slots[j] }
+  }
+
+spec fn is_in_reach(tile_x: Int, tile_y: Int) -> Bool {
+  -reach <= tile_x * tile_side < reach and 0 <= tile_y * tile_side < reach
+}
+
+pub spec fn Bitmap.holds(self, cell: Cell) -> Bool { tiles_hold(@bands, @tiles, cell) }
+
+spec fn tiles_hold(bands: [Band], tiles: [Tile], cell: Cell) -> Bool {
+  slot = slot_in(bands, cell.place())
+  slot < tiles.size and tiles[slot].holds(cell.tile_x(), cell.tile_y(), cell)
+}
+
+// Whether a cell is set, if this is the tile at (`tile_x`, `tile_y`).
+spec fn Tile.holds(self, tile_x: Int, tile_y: Int, cell: Cell) -> Bool {
+  words_hold(@rows, tile_x * tile_side, tile_y * tile_side, cell)
 }
 
 // The bits of a word from `column` up. The column may be off either end of the word.
@@ -48,15 +97,26 @@ pub inline fn bits_from(column: Int) -> u64 {
 }
 
 pub fn Bitmap.new() -> Bitmap {
+  claim every cell: Cell { not result.holds(cell) }
+
   full = Tile { rows: [u64.max_value(); tile_side], count: tile_cells }
   Bitmap { bands: [], tiles: [empty_tile(), full], spare_slots: [], count: 0 }
 }
 
 fn empty_tile() -> Tile { Tile { rows: [0; tile_side], count: 0 } }
 
-pub fn Tile.is_full(self) -> Bool { @count == tile_cells }
+pub fn Tile.is_full(self) -> Bool {
+  claim if result {
+    every row in 0..tile_side { @rows[row] == u64.max_value() }
+  }
+
+  proof count_bounds_rows(self)
+  @count == tile_cells
+}
 
 pub fn Bitmap.has(self, column: Int, row: Int) -> Bool {
+  claim result == @holds(Cell { column, row })
+
   ((@word(column >> tile_shift, row) >> (column & (tile_side - 1))) & 1) == 1
 }
 
@@ -70,6 +130,8 @@ pub inline fn Bitmap.tile(self, tile_x: Int, tile_y: Int) -> read Tile {
 }
 
 inline fn Bitmap.slot(self, tile_x: Int, tile_y: Int) -> u32 {
+  claim result == slot_in(@bands, Place { x: tile_x, y: tile_y })
+
   band = @bands.get(tile_y) else return empty_slot
   band.slots.get(tile_x - band.first_x) else empty_slot
 }
@@ -96,63 +158,149 @@ pub fn Bitmap.bytes(self) -> Int {
 // Sets the stencil's cells, and leaves in the stencil just those that were already set. Returns
 // whether there were any.
 pub inline fn Bitmap.add(edit self, edit stencil: Stencil) -> Bool {
-  var slot = @slot(stencil.tile_x, stencil.tile_y)
+  claim every cell: Cell {
+    @holds(cell) == ((old self).holds(cell) or (old stencil).holds(cell))
+  }
+
+  claim every cell: Cell {
+    stencil.holds(cell) == ((old self).holds(cell) and (old stencil).holds(cell))
+  }
+
+  claim every cell: Cell {
+    if stencil.holds(cell) { result }
+  }
+
+  (tile_x, tile_y) = (stencil.tile_x, stencil.tile_y)
+  var slot = @slot(tile_x, tile_y)
   if slot == full_slot { return not stencil.is_empty() }
   if slot == empty_slot {
     if stencil.is_empty() { return false }
-    slot = @allocate(stencil.tile_x, stencil.tile_y)
+    slot = @allocate(tile_x, tile_y)
   }
 
-  edit tile = @tiles[slot]
+  spec tiles_before = @tiles
+  before = @tiles[slot].count
+  had_any = @tiles[slot].add(edit stencil)
+  @count += @tiles[slot].count - before
+  proof recount(@bands, tiles_before, @tiles, Place { x: tile_x, y: tile_y })
+  if @tiles[slot].is_full() { @share_full(tile_x, tile_y) }
+  had_any
+}
+
+spec fn Stencil.word(self, row: Int) -> u64 {
+  if @first <= row < @end { @rows[row] } else { 0 }
+}
+
+inline fn Tile.add(edit self, edit stencil: Stencil) -> Bool {
+  claim stencil == Stencil { ..old stencil, rows: stencil.rows }
+  claim every row in 0..tile_side { @rows[row] == ((old @rows)[row] | (old stencil).word(row)) }
+  claim every row in stencil.first..stencil.end {
+    stencil.rows[row] == ((old @rows)[row] & (old stencil).rows[row])
+  }
+
+  claim every row in stencil.first..stencil.end { result or stencil.rows[row] == 0 }
+
   var added = 0, repeated: u64 = 0
   for row in stencil.first..stencil.end {
-    before = tile.rows[row]
+    invariant @rows.sum(word => word.count_ones()) == @count + added
+    invariant every at in 0..tile_side {
+      @rows[at]
+        == if stencil.first <= at < row {
+          (old @rows)[at] | (old stencil).rows[at]
+        } else {
+          (old @rows)[at]
+        }
+    }
+
+    invariant every at in 0..tile_side {
+      stencil.rows[at]
+        == if stencil.first <= at < row {
+          (old @rows)[at] & (old stencil).rows[at]
+        } else {
+          (old stencil).rows[at]
+        }
+    }
+
+    invariant every at in stencil.first..row { repeated != 0 or stencil.rows[at] == 0 }
+
+    before = @rows[row]
     cells = stencil.rows[row]
-    tile.rows[row] = before | cells
+    proof ones_of_union(before, cells)
+    @rows[row] = before | cells
     stencil.rows[row] = before & cells
     added += (cells & ~before).count_ones()
     repeated |= before & cells
   }
 
-  tile.count += added
-  if tile.is_full() { @share_full(stencil.tile_x, stencil.tile_y) }
   @count += added
   repeated != 0
 }
 
+// Gives an empty tile memory of its own.
 fn Bitmap.allocate(edit self, tile_x: Int, tile_y: Int) -> u32 {
-  require tile_y >= 0
+  spec place = Place { x: tile_x, y: tile_y }
+  require -reach <= tile_x * tile_side < reach and 0 <= tile_y * tile_side < reach
+  proved require slot_in(@bands, place) == empty_slot
+  claim result == slot_in(@bands, place) and result > full_slot
+  claim every cell: Cell { @holds(cell) == (old self).holds(cell) }
 
   slot = @spare_slots.pop() else u32(@tiles.size)
   if slot == @tiles.size { @tiles.push(empty_tile()) } else { @tiles[slot] = empty_tile() }
-  @set_slot(tile_x, tile_y, slot)
+  set_slot(edit @bands, tile_x, tile_y, slot)
+  prove every cell: Cell { tiles_hold(@bands, @tiles, cell) == (old self).holds(cell) }
   slot
 }
 
 fn Bitmap.share_full(edit self, tile_x: Int, tile_y: Int) {
+  spec slot = slot_in(old @bands, Place { x: tile_x, y: tile_y })
+  proved require slot > full_slot and @tiles[slot].is_full()
+  claim every cell: Cell { @holds(cell) == (old self).holds(cell) }
+
   @spare_slots.push(@slot(tile_x, tile_y))
-  @set_slot(tile_x, tile_y, full_slot)
+  set_slot(edit @bands, tile_x, tile_y, full_slot)
+  prove every cell: Cell { tiles_hold(@bands, @tiles, cell) == (old self).holds(cell) }
 }
 
-fn Bitmap.set_slot(edit self, tile_x: Int, tile_y: Int, slot: u32) {
-  while @bands.size <= tile_y { @bands.push(Band {}) }
-  edit band = @bands[tile_y]
-  if band.slots.is_empty() { band.first_x = tile_x }
-  if tile_x < band.first_x {
-    // Doubling keeps a long drive westward from moving the list for every tile.
-    extra = max(band.first_x - tile_x, band.slots.size)
-    band.slots = List.filled(extra, empty_slot) + band.slots
-    band.first_x -= extra
+fn set_slot(edit bands: List<Band>, tile_x: Int, tile_y: Int, slot: u32) {
+  claim every place: Place {
+    slot_in(bands, place)
+      == if place == Place { x: tile_x, y: tile_y } { slot } else { slot_in(old bands, place) }
   }
 
-  at = tile_x - band.first_x
-  if at >= band.slots.size { band.slots.grow_to(at + 1, empty_slot) }
-  band.slots[at] = slot
+  if bands.size <= tile_y { bands.grow_to(tile_y + 1, Band {}) }
+  bands[tile_y].set(tile_x, slot)
+}
+
+fn Band.set(edit self, tile_x: Int, slot: u32) {
+  claim every place: Place {
+    @slot(place.x) == if place.x == tile_x { slot } else { (old self).slot(place.x) }
+  }
+
+  if @slots.is_empty() { @first_x = tile_x }
+  if tile_x < @first_x {
+    // Doubling keeps a long drive westward from moving the list for every tile.
+    extra = max(@first_x - tile_x, @slots.size)
+    @slots = List.filled(extra, empty_slot) + @slots
+    @first_x -= extra
+  }
+
+  at = tile_x - @first_x
+  if at >= @slots.size { @slots.grow_to(at + 1, empty_slot) }
+  @slots[at] = slot
 }
 
 pub inline fn Stencil.is_empty(self) -> Bool {
+  claim every cell: Cell {
+    if @holds(cell) { not result }
+  }
+
   var cells: u64 = 0
-  for row in @first..@end { cells |= @rows[row] }
+  for row in @first..@end {
+    invariant every at in @first..row { cells != 0 or @rows[at] == 0 }
+
+    cells |= @rows[row]
+  }
+
   cells == 0
 }
 
@@ -173,6 +321,10 @@ pub inline fn Stencil.count_in(self, bitmap: Bitmap) -> Int {
 
 // Removes the stencil's cells that aren't in the bitmap.
 pub inline fn Stencil.clip_to(edit self, bitmap: Bitmap) {
+  claim every cell: Cell {
+    @holds(cell) == ((old self).holds(cell) and bitmap.holds(cell))
+  }
+
   tile = bitmap.tile(@tile_x, @tile_y)
   if tile.is_full() { return }
   for row in @first..@end { @rows[row] &= tile.rows[row] }
