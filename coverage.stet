@@ -12,9 +12,11 @@ import ./ground/problem
 import ./machine/boom as booms { Sweep, check_pose }
 import ./machine/course { Course }
 import ./machine/motion { Motion }
+import ./machine/painting { are_nested, paint, passes_over, times, times_after }
 import ./machine/switching
+import ./raster/cells { Cell, all_cells }
 import ./raster/clusters { Cluster }
-import ./raster/strips { Cutter, Strip }
+import ./raster/strips { Cutter }
 import ./raster/tiles { Bitmap }
 
 pub type Boom = booms.Boom
@@ -37,7 +39,7 @@ pub data Totals { field: Int, untreated: Int, once: Int, repeated: Int }
 // box needn't be.
 pub data Patch { cells: Int, area: F64, south_west: Point, north_east: Point, inside: Point }
 
-// One machine's work on one field. `treated` lies within the field, and `doubled` within `treated`.
+// One machine's work on one field.
 pub type Painter {
   field: Field,
   boom: Boom,
@@ -46,8 +48,27 @@ pub type Painter {
   course: Course,
   pub readonly pose: Pose,
 }
+  // The treated cells lie within the field, and the doubled ones within those.
+  claim are_nested(@field.cells, @treated, @doubled)
+
+// What the map shows for a cell, or none if it's outside the field.
+spec fn Painter.treatment_of(self, cell: Cell) -> Treatment? {
+  if not @field.cells.holds(cell) { return none }
+  match times(@treated, @doubled, cell) {
+    0 => :untreated
+    1 => :once
+    else => :repeated
+  }
+}
 
 pub fn Painter.new(take field: Field, take boom: Boom, start: Pose) -> Painter fails Problem {
+  claim if succeeds {
+    identical(result.pose, start) and every cell: Cell {
+      result.treatment_of(cell)
+        == if (old field).cells.holds(cell) { some(Treatment.untreated) } else { none }
+    }
+  }
+
   check_pose(boom, field.grid, start)
   Painter {
     field,
@@ -63,61 +84,53 @@ pub fn Painter.new(take field: Field, take boom: Boom, start: Pose) -> Painter f
 pub fn Painter.move_to(edit self, pose: Pose, sections_on: [Bool]) fails Problem {
   claim if fails { identical(self, old self) } else { identical(@pose, pose) }
   claim if sections_on.size != @boom.sections() { fails :wrong_section_count }
+  claim identical(@field, old @field) and identical(@boom, old @boom)
+
+  // No move is refused for any other reason than these.
+  claim succeeds
+    == (sections_on.size == @boom.sections()
+      and (check_pose(@boom, @field.grid, pose) succeeds)
+      and (not sections_on.has(true) or ((old self).sweep_to(pose) succeeds)))
+
+  // Each cell of the field is treated once more for each strip that covers it, of the sections that
+  // are on.
+  claim if succeeds and sections_on.has(true) {
+    (old self).sweep_to(pose) returns sweep and every cell: Cell {
+      passes = passes_over(cell, sweep, sweep.pieces, sections_on)
+      times(@treated, @doubled, cell)
+        == times_after(passes, @field.cells, old @treated, old @doubled, cell)
+    }
+  }
+
+  claim if not sections_on.has(true) {
+    identical(@treated, old @treated) and identical(@doubled, old @doubled)
+  }
 
   if sections_on.size != @boom.sections() { fail Problem.wrong_section_count }
   check_pose(@boom, @field.grid, pose)
   if sections_on.has(true) {
-    sweep = Sweep.new(@boom, @field.grid, @pose, pose, Motion.between(@pose, pose))
-    paint(sweep, sections_on, @field.cells, edit @treated, edit @doubled)
+    paint(@sweep_to(pose), sections_on, @field.cells, edit @treated, edit @doubled)
   }
 
   @course.follow(pose, @boom.width)
   @pose = pose
 }
 
+fn Painter.sweep_to(self, pose: Pose) -> Sweep {
+  claim if succeeds { result.leads(@boom, @field.grid, @pose, pose) }
+
+  Sweep.new(@boom, @field.grid, @pose, pose, Motion.between(@pose, pose))
+}
+
 // Puts the boom somewhere else and paints nothing, as after a gap in the stream of positions.
 pub fn Painter.jump_to(edit self, pose: Pose) fails Problem {
   claim if fails { identical(self, old self) } else { identical(@pose, pose) }
   claim identical(@treated, old @treated) and identical(@doubled, old @doubled)
+  claim identical(@field, old @field) and identical(@boom, old @boom)
 
   check_pose(@boom, @field.grid, pose)
   @course = Course.straight_from(pose)
   @pose = pose
-}
-
-simd fn paint(
-  sweep: Sweep,
-  sections_on: [Bool],
-  field: Bitmap,
-  edit treated: Bitmap,
-  edit doubled: Bitmap,
-) {
-  var cutter = Cutter.new()
-  for piece in 0..sweep.pieces {
-    for section, is_on in sections_on {
-      if is_on {
-        paint_strip(sweep.strip(piece, section), edit cutter, field, edit treated, edit doubled)
-      }
-    }
-  }
-}
-
-inline fn paint_strip(
-  strip: Strip,
-  edit cutter: Cutter,
-  field: Bitmap,
-  edit treated: Bitmap,
-  edit doubled: Bitmap,
-) {
-  (south, north) = strip.tile_rows()
-  for tile_y in south..north {
-    (west, east) = cutter.load(strip, tile_y)
-    for tile_x in west..east {
-      var stencil = cutter.cut(tile_x)
-      stencil.clip_to(field)
-      if treated.add(edit stencil) { _ = doubled.add(edit stencil) }
-    }
-  }
 }
 
 // Says which sections should be on for the next move.
@@ -187,6 +200,13 @@ simd fn survey(sweep: Sweep, sections: Int, field: Bitmap, treated: Bitmap) -> L
 pub fn Painter.totals(self) -> Totals {
   claim result.untreated + result.once + result.repeated == result.field
   claim result.field == @field.cells.count
+  claim result.untreated >= 0 and result.once >= 0 and result.repeated >= 0
+
+  // Each total is the number of cells that the map shows that way.
+  claim result.field == all_cells().count(cell => @treatment_of(cell) is not none)
+  claim result.untreated == all_cells().count(cell => @treatment_of(cell) == :untreated)
+  claim result.once == all_cells().count(cell => @treatment_of(cell) == :once)
+  claim result.repeated == all_cells().count(cell => @treatment_of(cell) == :repeated)
 
   Totals {
     field: @field.cells.count,
@@ -224,6 +244,13 @@ pub fn Painter.area_of(self, cells: Int) -> F64 { @field.grid.area_of(cells) }
 
 // Returns none for a point outside the field.
 pub fn Painter.treatment_at(self, point: Point) -> Treatment? {
+  claim result
+    == if @field.grid.cell_at(point) is some((column, row)) {
+      @treatment_of(Cell { column, row })
+    } else {
+      none
+    }
+
   (column, row) = try @field.grid.cell_at(point)
   if not @field.cells.has(column, row) { return none }
   if @doubled.has(column, row) { return :repeated }

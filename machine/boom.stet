@@ -80,32 +80,34 @@ pub proof fn strips_share_their_seams(sweep: Sweep, piece: Int, section: Int) {
   claim is_beside(sweep.swept(piece, section), sweep.swept(piece, section + 1))
 }
 
+// Whether the sweep starts with the boom's joints at one pose, and ends with them at another.
+pub spec fn Sweep.leads(self, boom: Boom, grid: Grid, from: Pose, to: Pose) -> Bool {
+  @pieces >= 1 and every joint in 0..boom.joints.size {
+    boom.is_joint(grid, from, joint, @corner(0, joint))
+      and boom.is_joint(grid, to, joint, @corner(@pieces, joint))
+  }
+}
+
 // A move's first strips start exactly where those of the move before it ended.
 pub proof fn moves_share_their_seams(
+  earlier: Sweep,
+  later: Sweep,
   boom: Boom,
   grid: Grid,
   a: Pose,
   b: Pose,
   c: Pose,
-  first: Motion,
-  second: Motion,
 ) {
-  claim if Sweep.new(boom, grid, a, b, first) returns earlier
-      and Sweep.new(boom, grid, b, c, second) returns later {
-    every section in 0..boom.sections() {
-      follows(later.swept(0, section), earlier.swept(earlier.pieces - 1, section))
-    }
+  require earlier.leads(boom, grid, a, b), later.leads(boom, grid, b, c)
+
+  claim every section in 0..boom.sections() {
+    follows(later.swept(0, section), earlier.swept(earlier.pieces - 1, section))
   }
 }
 
 // Follows `motion`, which has to lead from `from` to `to`.
 pub fn Sweep.new(boom: Boom, grid: Grid, from: Pose, to: Pose, motion: Motion) -> Sweep {
-  claim if succeeds {
-    result.pieces >= 1 and every joint in 0..boom.joints.size {
-      boom.is_joint(grid, from, joint, result.corner(0, joint))
-        and boom.is_joint(grid, to, joint, result.corner(result.pieces, joint))
-    }
-  }
+  claim if succeeds { result.leads(boom, grid, from, to) }
 
   arc = motion.tip_travel(boom.width / 2.0) / grid.cell_size
   if not (arc <= F64(longest_arc)) { fail Problem.too_far }

@@ -10,6 +10,11 @@ pub spec fn Cell.tile_x(self) -> Int { @column.floor_div(tile_side) }
 pub spec fn Cell.tile_y(self) -> Int { @row.floor_div(tile_side) }
 pub spec fn Cell.place(self) -> Place { Place { x: @tile_x(), y: @tile_y() } }
 
+// Whether the cell's tile comes before another, going east along each row of tiles from the south.
+pub spec fn Cell.is_before(self, tile_x: Int, tile_y: Int) -> Bool {
+  @tile_y() < tile_y or (@tile_y() == tile_y and @tile_x() < tile_x)
+}
+
 // Cells are counted this far from the origin, which is twice as far as a point can be.
 pub const reach = 1 << 21
 const side = 2 * reach
