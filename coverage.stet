@@ -13,10 +13,10 @@ import ./machine/boom as booms { Sweep, check_pose }
 import ./machine/course { Course }
 import ./machine/motion { Motion }
 import ./machine/painting { are_nested, paint, passes_over, times, times_after }
+import ./machine/survey { is_survey_of, survey }
 import ./machine/switching
 import ./raster/cells { Cell, all_cells }
 import ./raster/clusters { Cluster }
-import ./raster/strips { Cutter }
 import ./raster/tiles { Bitmap }
 
 pub type Boom = booms.Boom
@@ -155,46 +155,25 @@ pub fn Painter.sections_wanted(self, look: LookAhead) -> List<Bool> fails Proble
 
 // Counts the cells that each section would sweep if the machine held its course, turn and all.
 pub fn Painter.ground_ahead(self, look: LookAhead) -> List<GroundAhead> fails Problem {
-  claim if succeeds { result.size == @boom.sections() }
+  claim succeeds == (@sweep_ahead(look) succeeds)
+  claim if succeeds {
+    result.size == @boom.sections() and every section, ground in result {
+      is_survey_of(ground, @sweep_ahead(look), section, @field.cells, @treated)
+    }
+  }
+
+  survey(@sweep_ahead(look), @boom.sections(), @field.cells, @treated)
+}
+
+fn Painter.sweep_ahead(self, look: LookAhead) -> Sweep {
+  claim if succeeds { result.pieces >= 1 }
 
   if not (is_distance(look.length) and is_distance(look.skip)) { fail Problem.bad_look_ahead }
   (from, to, motion) = @course.stretch(@pose, look.skip, max(look.length, @field.grid.cell_size))
-  survey(Sweep.new(@boom, @field.grid, from, to, motion), @boom.sections(), @field.cells, @treated)
+  Sweep.new(@boom, @field.grid, from, to, motion)
 }
 
 fn is_distance(metres: F64) -> Bool { metres >= 0.0 and metres.is_finite() }
-
-simd fn survey(sweep: Sweep, sections: Int, field: Bitmap, treated: Bitmap) -> List<GroundAhead> {
-  claim result.size == sections
-
-  var cutter = Cutter.new(), grounds = List.filled(sections, GroundAhead {})
-  for section, edit ground in grounds {
-    var all = 0, inside = 0, done = 0
-    for piece in 0..sweep.pieces {
-      strip = sweep.strip(piece, section)
-      (south, north) = strip.tile_rows()
-      for tile_y in south..north {
-        (west, east) = cutter.load(strip, tile_y)
-        for tile_x in west..east {
-          stencil = cutter.cut(tile_x)
-          all += stencil.count()
-          inside += stencil.count_in(field)
-          done += stencil.count_in(treated)
-        }
-      }
-    }
-
-    // A thin strip can fall between the cells' centres, and its section mustn't flicker for that.
-    if all == 0 {
-      (column, row) = sweep.strip(sweep.pieces - 1, section).last_cell()
-      (all, inside, done) = (1, Int(field.has(column, row)), Int(treated.has(column, row)))
-    }
-
-    ground = GroundAhead { untreated: inside - done, treated: done, outside: all - inside }
-  }
-
-  grounds
-}
 
 // Takes constant time.
 pub fn Painter.totals(self) -> Totals {

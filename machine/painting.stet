@@ -5,10 +5,7 @@ import ../raster/tiles { Bitmap }
 import ./boom { Sweep }
 
 pub spec fn are_nested(field: Bitmap, treated: Bitmap, doubled: Bitmap) -> Bool {
-  every cell: Cell {
-    (if treated.holds(cell) { field.holds(cell) })
-      and (if doubled.holds(cell) { treated.holds(cell) })
-  }
+  treated.is_within(field) and doubled.is_within(treated)
 }
 
 // How often a cell has been treated, where 2 stands for twice or more.

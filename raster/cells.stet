@@ -46,6 +46,24 @@ pub proof fn all_cells_has_each_once(cell: Cell) {
   }
 }
 
+pub proof fn counts_add_up(
+  cells: [Cell],
+  whole: fn(Cell) -> Bool,
+  part: fn(Cell) -> Bool,
+  rest: fn(Cell) -> Bool,
+) {
+  require every cell: Cell { Int(whole(cell)) == Int(part(cell)) + Int(rest(cell)) }
+  decreases cells.size
+
+  claim cells.count(whole) == cells.count(part) + cells.count(rest)
+
+  if cells.size > 0 {
+    last = cells[cells.size - 1]
+    prove Int(whole(last)) == Int(part(last)) + Int(rest(last))
+    counts_add_up(cells[..cells.size - 1], whole, part, rest)
+  }
+}
+
 // Whether a cell's bit is set, in rows of 64 cells whose first is at (`west`, `south`).
 pub spec fn words_hold(words: [u64], west: Int, south: Int, cell: Cell) -> Bool {
   0 <= cell.row - south < words.size and has_bit(words[cell.row - south], cell.column - west)

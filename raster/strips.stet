@@ -4,7 +4,8 @@
 // sorting, and no special case for a strip that's dented, or twisted into two triangles.
 import ./cells { Cell }
 import ./edges {
-  Edge, GridPoint, crossing_is_between, crossing_is_exact, passes_west, units_per_cell,
+  Edge, GridPoint, crossing_is_between, crossing_is_between_ends, crossing_is_exact, passes_west,
+  units_per_cell,
 }
 import ./tiles { Stencil, TileRow, bits_from, tile_shift, tile_side }
 
@@ -15,6 +16,15 @@ pub data Strip { old_left: GridPoint, old_right: GridPoint, left: GridPoint, rig
 pub spec fn Strip.covers(self, cell: Cell) -> Bool {
   (passes_west(@old_left, @old_right, cell) != passes_west(@old_right, @right, cell))
     != (passes_west(@right, @left, cell) != passes_west(@left, @old_left, cell))
+}
+
+pub proof fn covered_cells_are_in_reach(strip: Strip, cell: Cell) {
+  claim if strip.covers(cell) { cell.is_in_reach() }
+
+  crossing_is_between_ends(strip.old_left, strip.old_right, cell)
+  crossing_is_between_ends(strip.old_right, strip.right, cell)
+  crossing_is_between_ends(strip.right, strip.left, cell)
+  crossing_is_between_ends(strip.left, strip.old_left, cell)
 }
 
 // The column and row of the cell under the middle of the section, where the strip ends.

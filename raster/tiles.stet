@@ -79,6 +79,12 @@ spec fn is_in_reach(tile_x: Int, tile_y: Int) -> Bool {
 
 pub spec fn Bitmap.holds(self, cell: Cell) -> Bool { tiles_hold(@bands, @tiles, cell) }
 
+pub spec fn Bitmap.is_within(self, other: Bitmap) -> Bool {
+  every cell: Cell {
+    if @holds(cell) { other.holds(cell) }
+  }
+}
+
 spec fn tiles_hold(bands: [Band], tiles: [Tile], cell: Cell) -> Bool {
   slot = slot_in(bands, cell.place())
   slot < tiles.size and tiles[slot].holds(cell.tile_x(), cell.tile_y(), cell)
@@ -305,17 +311,38 @@ pub inline fn Stencil.is_empty(self) -> Bool {
 }
 
 pub inline fn Stencil.count(self) -> Int {
+  proved require every cell: Cell {
+    if @holds(cell) { cell.is_in_reach() }
+  }
+
+  claim result == all_cells().count(cell => @holds(cell))
+
   var count = 0
-  for row in @first..@end { count += @rows[row].count_ones() }
+  for row in @first..@end {
+    invariant count == range_list(@first, row).sum(at => @word(at).count_ones())
+
+    count += @rows[row].count_ones()
+  }
+
+  proof count_stencil(self)
   count
 }
 
 // Counts the stencil's cells that are in the bitmap.
 pub inline fn Stencil.count_in(self, bitmap: Bitmap) -> Int {
+  claim result == all_cells().count(cell => @holds(cell) and bitmap.holds(cell))
+
   tile = bitmap.tile(@tile_x, @tile_y)
+  proof count_bounds_rows(tile)
   if tile.count == 0 { return 0 }
   var count = 0
-  for row in @first..@end { count += (@rows[row] & tile.rows[row]).count_ones() }
+  for row in @first..@end {
+    invariant count == range_list(@first, row).sum(at => (@word(at) & tile.word(at)).count_ones())
+
+    count += (@rows[row] & tile.rows[row]).count_ones()
+  }
+
+  proof count_overlap(self, tile)
   count
 }
 

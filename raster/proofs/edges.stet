@@ -38,6 +38,17 @@ pub proof fn crossing_is_between(edge: Edge, low: Int, row: Int, high: Int) {
   crossing_follows_slope(edge, row, high)
 }
 
+pub proof fn crossing_is_between_ends(a: GridPoint, b: GridPoint, cell: Cell) {
+  spec (x, y) = (cell.column * units_per_cell, cell.row * units_per_cell)
+
+  claim if x < min(a.x, b.x) { not passes_west(a, b, cell) }
+  claim if x >= max(a.x, b.x) {
+    passes_west(a, b, cell) == (min(a.y, b.y) <= y < max(a.y, b.y))
+  }
+
+  prove leftness(a, b, x, y) == (b.x - x) * (y - a.y) + (a.x - x) * (b.y - y)
+}
+
 proof fn crossing_follows_slope(edge: Edge, low: Int, high: Int) {
   require low <= high
 

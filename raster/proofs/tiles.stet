@@ -68,3 +68,42 @@ proof fn ones_at_extremes(word: u64) {
 proof fn ones_of_union(a: u64, b: u64) {
   claim (a | b).count_ones() == a.count_ones() + (b & ~a).count_ones()
 }
+
+spec fn Tile.word(self, row: Int) -> u64 {
+  if 0 <= row < tile_side { @rows[row] } else { 0 }
+}
+
+proof fn count_stencil(stencil: Stencil) {
+  require every cell: Cell {
+    if stencil.holds(cell) { cell.is_in_reach() }
+  }
+
+  claim all_cells().count(cell => stencil.holds(cell))
+    == range_list(stencil.first, stencil.end).sum(row => stencil.word(row).count_ones())
+
+  words = range_list(stencil.first, stencil.end).map(row => stencil.word(row))
+  count_words(
+    cell => stencil.holds(cell),
+    words,
+    stencil.tile_x * tile_side,
+    stencil.tile_y * tile_side + stencil.first,
+  )
+}
+
+proof fn count_overlap(stencil: Stencil, tile: Tile) {
+  spec (tile_x, tile_y) = (stencil.tile_x, stencil.tile_y)
+
+  require is_in_reach(tile_x, tile_y)
+
+  claim all_cells().count(cell => stencil.holds(cell) and tile.holds(tile_x, tile_y, cell))
+    == range_list(stencil.first, stencil.end)
+      .sum(row => (stencil.word(row) & tile.word(row)).count_ones())
+
+  words = range_list(stencil.first, stencil.end).map(row => stencil.word(row) & tile.word(row))
+  count_words(
+    cell => stencil.holds(cell) and tile.holds(tile_x, tile_y, cell),
+    words,
+    tile_x * tile_side,
+    tile_y * tile_side + stencil.first,
+  )
+}
