@@ -13,7 +13,7 @@ import ./machine/boom as booms { Sweep, check_pose }
 import ./machine/course { Course }
 import ./machine/motion { Motion }
 import ./machine/painting { are_nested, paint, passes_over, times, times_after }
-import ./machine/survey { is_survey_of, survey }
+import ./machine/survey { is_survey_of, sees_no, sees_only, survey }
 import ./machine/switching
 import ./raster/cells { Cell, all_cells }
 import ./raster/clusters { Cluster }
@@ -147,6 +147,19 @@ pub fn Painter.sections_wanted(self, look: LookAhead) -> List<Bool> fails Proble
         == (field > 0
           and ground.treated * 100 <= look.treated_limit * field
           and ground.outside * 100 <= look.outside_limit * (field + ground.outside))
+    }
+  }
+
+  // Whatever the limits, a section stays on over fresh ground. It's off where there's none, unless
+  // the caller has allowed ground to be treated again.
+  claim if succeeds {
+    every section, is_on in result {
+      sweep = @sweep_ahead(look)
+      (if sees_only(:untreated, sweep, section, @field.cells, @treated) { is_on })
+        and (if sees_no(:untreated, sweep, section, @field.cells, @treated)
+            and look.treated_limit < 100 {
+              not is_on
+            })
     }
   }
 

@@ -70,6 +70,36 @@ pub spec fn far_end(sweep: Sweep, section: Int) -> Cell {
   Cell { column, row }
 }
 
+// Whether a cell is in one of a section's strips, or under their far end.
+spec fn is_ahead(cell: Cell, sweep: Sweep, section: Int) -> Bool {
+  cell == far_end(sweep, section)
+    or any piece in 0..sweep.pieces { sweep.swept(piece, section).covers(cell) }
+}
+
+pub spec fn sees_only(
+  kind: Ground,
+  sweep: Sweep,
+  section: Int,
+  field: Bitmap,
+  treated: Bitmap,
+) -> Bool {
+  every cell: Cell {
+    if is_ahead(cell, sweep, section) { ground_at(cell, field, treated) == kind }
+  }
+}
+
+pub spec fn sees_no(
+  kind: Ground,
+  sweep: Sweep,
+  section: Int,
+  field: Bitmap,
+  treated: Bitmap,
+) -> Bool {
+  every cell: Cell {
+    if is_ahead(cell, sweep, section) { ground_at(cell, field, treated) != kind }
+  }
+}
+
 // Some cells, those of them that are in the field, and those that are treated.
 type Tally { all: Int = 0, inside: Int = 0, done: Int = 0 }
 

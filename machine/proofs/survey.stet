@@ -169,3 +169,55 @@ proof fn tally_ends(tally: Tally, north: Int, strip: Strip, field: Bitmap, treat
     cell => is_ground_in(:outside, cell, strip, field, treated),
   )
 }
+
+proof fn survey_counts_what_it_sees(
+  ground: GroundAhead,
+  sweep: Sweep,
+  section: Int,
+  field: Bitmap,
+  treated: Bitmap,
+) {
+  require is_survey_of(ground, sweep, section, field, treated)
+
+  about is_survey_of(ground, sweep, section, field, treated)
+
+  claim if sees_only(:untreated, sweep, section, field, treated) {
+    ground.untreated > 0 and ground.treated == 0 and ground.outside == 0
+  }
+
+  claim if sees_no(:untreated, sweep, section, field, treated) { ground.untreated == 0 }
+
+  prove is_ahead(far_end(sweep, section), sweep, section)
+  if sees_only(:untreated, sweep, section, field, treated) {
+    none_ahead(:treated, sweep, section, sweep.pieces, field, treated)
+    none_ahead(:outside, sweep, section, sweep.pieces, field, treated)
+  }
+
+  if sees_no(:untreated, sweep, section, field, treated) {
+    none_ahead(:untreated, sweep, section, sweep.pieces, field, treated)
+  }
+}
+
+proof fn none_ahead(
+  kind: Ground,
+  sweep: Sweep,
+  section: Int,
+  pieces: Int,
+  field: Bitmap,
+  treated: Bitmap,
+) {
+  require pieces <= sweep.pieces, sees_no(kind, sweep, section, field, treated)
+  decreases pieces
+
+  claim cells_ahead(kind, sweep, section, pieces, field, treated) == 0
+
+  if pieces > 0 {
+    none_ahead(kind, sweep, section, pieces - 1, field, treated)
+    strip = sweep.swept(pieces - 1, section)
+    prove every cell: Cell {
+      if strip.covers(cell) { is_ahead(cell, sweep, section) }
+    }
+
+    count_same(all_cells(), cell => is_ground_in(kind, cell, strip, field, treated), _ => false)
+  }
+}
