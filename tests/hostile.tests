@@ -1,0 +1,104 @@
+// Whatever a caller passes, each call returns or fails with a Problem, and the rules still hold.
+import coverage { Boom, Field, LookAhead, Painter, Percent, Point, Pose }
+import ../ground/shapes { rectangle }
+
+table Odd        | value: F64 {
+  nan            | F64.nan()
+  infinity       | F64.infinity()
+  minus_infinity | -F64.infinity()
+  largest        | F64.max_value()
+  lowest         | -F64.max_value()
+  tiny           | 5e-324
+  minus_zero     | -0.0
+}
+
+// Most numbers are a few cells, so that most calls get past the checks.
+type Number = cells(i8) | quarters(i8) | eighths(i8) | odd(Odd)
+
+fn Number.value(self, cell_size: F64) -> F64 {
+  match self {
+    :cells(count) => F64(count) * cell_size
+    :quarters(count) => F64(count) / 4.0 * cell_size
+    :eighths(count) => F64(count) / 8.0 * cell_size
+    :odd(odd) => odd.value
+  }
+}
+
+data Spot { x: Number, y: Number, heading: Number }
+
+fn Spot.point(self, cell_size: F64) -> Point {
+  Point { x: @x.value(cell_size), y: @y.value(cell_size) }
+}
+
+fn Spot.pose(self, cell_size: F64) -> Pose {
+  Pose { x: @x.value(cell_size), y: @y.value(cell_size), heading: @heading.value(3.0) }
+}
+
+type Call =
+  | move(Spot, [Bool; 2])
+  | move_with(Spot, List<Bool>)
+  | jump(Spot)
+  | look(Number, Number, Percent, Percent)
+  | list(Number)
+  | read(Spot)
+
+fn make_call(edit painter: Painter, call: Call, cell_size: F64) {
+  match call {
+    :move(spot, sections_on) => painter.move_to(spot.pose(cell_size), sections_on)
+    :move_with(spot, sections_on) => painter.move_to(spot.pose(cell_size), sections_on)
+    :jump(spot) => painter.jump_to(spot.pose(cell_size))
+    :look(length, skip, treated_limit, outside_limit) => {
+      look = LookAhead {
+        length: length.value(cell_size),
+        skip: skip.value(cell_size),
+        treated_limit,
+        outside_limit,
+      }
+
+      wanted = painter.sections_wanted(look)
+      expect wanted.size == 2
+    }
+    :list(min_area) => {
+      _ = painter.missed_patches(min_area.value(cell_size))
+      _ = painter.doubled_patches(min_area.value(cell_size))
+    }
+    :read(spot) => _ = painter.treatment_at(spot.point(cell_size))
+  }
+}
+
+test "no calls stop the program, and one that's refused changes nothing" (calls: List<Call>) {
+  cell_size = each(0.1, 1e-300, 1e306)
+  field = Field.new(rectangle(0.0, 0.0, 70.0 * cell_size, 70.0 * cell_size), cell_size: cell_size)
+  var painter =
+    Painter.new(field, Boom.even(40.0 * cell_size, 2), Pose { x: 0.0, y: 0.0, heading: 0.0 })
+  for call in calls {
+    (totals, pose) = (painter.totals(), painter.pose)
+    make_call(edit painter, call, cell_size) catch _ {
+      expect painter.totals() == totals and painter.pose == pose
+    }
+  }
+
+  expect painter.missed_patches().sum(patch => patch.cells) == painter.totals().untreated
+  expect painter.doubled_patches().sum(patch => patch.cells) == painter.totals().repeated
+}
+
+test "any field and boom are either refused or can be painted" (
+  corners: [Spot; 4],
+  hole: [Spot; 3]?,
+  widths: [Number; 2],
+  size: Odd?,
+) {
+  cell_size = size?.value else 1.0
+  holes: List<List<Point>> = if hole is some(spots) {
+    [spots.map(spot => spot.point(cell_size))]
+  } else {
+    []
+  }
+
+  field = Field.new(corners.map(spot => spot.point(cell_size)), holes, cell_size) catch _ { return }
+  boom = Boom.new(widths.map(width => width.value(cell_size).abs())) catch _ { return }
+  var painter = Painter.new(field, boom, corners[0].pose(cell_size)) catch _ { return }
+  painter.move_to(corners[2].pose(cell_size), [true, true]) catch _ {}
+  _ = painter.sections_wanted(LookAhead { length: cell_size }) catch _ { [] }
+  expect painter.missed_patches().sum(patch => patch.cells) == painter.totals().untreated
+}
