@@ -150,16 +150,17 @@ pub fn Painter.sections_wanted(self, look: LookAhead) -> List<Bool> fails Proble
     }
   }
 
-  // Whatever the limits, a section stays on over fresh ground. It's off where there's none, unless
-  // the caller has allowed ground to be treated again.
+  // Whatever the limits, a section stays on over fresh ground.
   claim if succeeds {
     every section, is_on in result {
-      sweep = @sweep_ahead(look)
-      (if sees_only(:untreated, sweep, section, @field.cells, @treated) { is_on })
-        and (if sees_no(:untreated, sweep, section, @field.cells, @treated)
-            and look.treated_limit < 100 {
-              not is_on
-            })
+      if sees_only(:untreated, @sweep_ahead(look), section, @field.cells, @treated) { is_on }
+    }
+  }
+
+  // It's off where there's none, unless the caller has allowed ground to be treated again.
+  claim if succeeds and look.treated_limit < 100 {
+    every section, is_on in result {
+      if sees_no(:untreated, @sweep_ahead(look), section, @field.cells, @treated) { not is_on }
     }
   }
 

@@ -121,7 +121,6 @@ pub fn Sweep.new(boom: Boom, grid: Grid, from: Pose, to: Pose, motion: Motion) -
   boom.place(grid, from, edit points)
   for piece in 1..pieces {
     invariant points.size == piece * boom.joints.size
-    invariant every joint in 0..boom.joints.size { boom.is_joint(grid, from, joint, points[joint]) }
 
     boom.place(grid, from.after(motion.scaled(F64(piece) / F64(pieces))), edit points)
   }

@@ -69,19 +69,7 @@ pub simd fn paint(
 
   var cutter = Cutter.new()
   for piece in 0..sweep.pieces {
-    invariant are_nested(field, treated, doubled)
-    invariant every cell: Cell {
-      times(treated, doubled, cell) == times_after(
-        passes_over(cell, sweep, piece, sections_on),
-        field,
-        old treated,
-        old doubled,
-        cell,
-      )
-    }
-
     for section, is_on in sections_on {
-      invariant are_nested(field, treated, doubled)
       invariant every cell: Cell {
         passes = passes_over(cell, sweep, piece, sections_on)
           + passes_in_piece(cell, sweep, piece, sections_on, section)
@@ -111,7 +99,6 @@ inline fn paint_strip(
 
   (south, north) = strip.tile_rows()
   for tile_y in south..north {
-    invariant are_nested(field, treated, doubled)
     invariant every cell: Cell {
       is_done = strip.covers(cell) and cell.tile_y() < tile_y
       times(treated, doubled, cell)

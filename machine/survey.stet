@@ -169,11 +169,13 @@ inline fn tally_strip(strip: Strip, edit cutter: Cutter, field: Bitmap, treated:
   (south, north) = strip.tile_rows()
   proof tally_starts(strip, south, field, treated)
   for tile_y in south..north {
+    // The rows of tiles to the south have been counted, each once.
     invariant tally.is_up_to(-reach, tile_y, strip, field, treated)
 
     (west, east) = cutter.load(strip, tile_y)
     proof tally_skips(tally, -reach, tile_y, west, tile_y, strip, field, treated)
     for tile_x in west..east {
+      // So have those to the west in this row.
       invariant tally.is_up_to(tile_x, tile_y, strip, field, treated)
 
       stencil = cutter.cut(tile_x)

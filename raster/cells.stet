@@ -33,15 +33,10 @@ spec fn cell_number(at: Int) -> Cell { Cell { column: at % side - reach, row: at
 pub proof fn all_cells_has_each_once(cell: Cell) {
   claim all_cells().count(other => other == cell) == Int(cell.is_in_reach())
 
-  unfold all_cells()
   number = (cell.row + reach) * side + cell.column + reach
-  prove every at in 0..side * side {
-    (cell_number(at) == cell) == (cell.is_in_reach() and at == number)
-  }
 
   if cell.is_in_reach() {
     prove range_list(0, number).count(at => cell_number(at) == cell) == 0
-    prove range_list(number + 1, side * side).count(at => cell_number(at) == cell) == 0
     prove range_list(0, side * side).count(at => cell_number(at) == cell) == 1
   }
 }
@@ -57,11 +52,7 @@ pub proof fn counts_add_up(
 
   claim cells.count(whole) == cells.count(part) + cells.count(rest)
 
-  if cells.size > 0 {
-    last = cells[cells.size - 1]
-    prove Int(whole(last)) == Int(part(last)) + Int(rest(last))
-    counts_add_up(cells[..cells.size - 1], whole, part, rest)
-  }
+  if cells.size > 0 { counts_add_up(cells[..cells.size - 1], whole, part, rest) }
 }
 
 // Whether a cell's bit is set, in rows of 64 cells whose first is at (`west`, `south`).
@@ -125,7 +116,6 @@ proof fn count_word(is_in: fn(Cell) -> Bool, word: u64, west: Int, row: Int) {
   if Cell { column: west, row }.is_in_reach() {
     unfold all_cells()
     start = (row + reach) * side + west + reach
-    prove every at in 0..side * side { is_in(cell_number(at)) == has_bit(word, at - start) }
     prove all_cells().count(is_in)
       == range_list(0, side * side).count(at => has_bit(word, at - start))
     prove range_list(0, start).count(at => has_bit(word, at - start)) == 0

@@ -112,44 +112,4 @@ proof fn side_keeps_left(p: GridPoint, q: GridPoint, a: GridPoint, b: GridPoint,
     == (q.y - y) * leftness(a, b, p.x, p.y)
       + (y - p.y) * leftness(a, b, q.x, q.y)
       + (b.y - a.y) * leftness(p, q, x, y)
-  if p.y <= y < q.y {
-    sign_of_blend(
-      q.y - y,
-      y - p.y,
-      side,
-      leftness(a, b, p.x, p.y),
-      leftness(a, b, q.x, q.y),
-      b.y - a.y,
-      leftness(p, q, x, y),
-    )
-  }
-
-  if q.y <= y < p.y {
-    sign_of_blend(
-      p.y - y,
-      y - q.y,
-      side,
-      leftness(a, b, q.x, q.y),
-      leftness(a, b, p.x, p.y),
-      b.y - a.y,
-      -leftness(p, q, x, y),
-    )
-  }
-}
-
-proof fn sign_of_blend(
-  above: Int,
-  below: Int,
-  side: Int,
-  south: Int,
-  north: Int,
-  rise: Int,
-  west: Int,
-) {
-  require above > 0, below >= 0, south >= 0, north >= 0
-  require (above + below) * side == above * south + below * north + rise * west
-
-  claim if rise <= 0 and west <= 0 { side >= 0 }
-  claim if rise > 0 and west > 0 { side > 0 }
-  claim if rise == 0 { side >= 0 and (side > 0 or south == 0) }
 }

@@ -21,6 +21,8 @@ pub spec fn Strip.covers(self, cell: Cell) -> Bool {
 pub proof fn covered_cells_are_in_reach(strip: Strip, cell: Cell) {
   claim if strip.covers(cell) { cell.is_in_reach() }
 
+  // All of the sides that cross a row pass west of a cell that's further east than every corner,
+  // and there's an even number of them. None passes west of a cell that's further west.
   crossing_is_between_ends(strip.old_left, strip.old_right, cell)
   crossing_is_between_ends(strip.old_right, strip.right, cell)
   crossing_is_between_ends(strip.right, strip.left, cell)
@@ -144,7 +146,6 @@ inline fn Crossings.find(
     columns[row - base] = i32(column)
   })
 
-  prove every row in @first..@end { @columns[row] == side.crossing(base + row) }
   (at_first, at_last) = (@columns[first - base], @columns[end - 1 - base])
   west = min(west, min(at_first, at_last))
   east = max(east, max(at_first, at_last))

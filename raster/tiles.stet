@@ -208,30 +208,11 @@ inline fn Tile.add(edit self, edit stencil: Stencil) -> Bool {
 
   var added = 0, repeated: u64 = 0
   for row in stencil.first..stencil.end {
+    // The count is brought up to date after the loop.
     invariant @rows.sum(word => word.count_ones()) == @count + added
-    invariant every at in 0..tile_side {
-      @rows[at]
-        == if stencil.first <= at < row {
-          (old @rows)[at] | (old stencil).rows[at]
-        } else {
-          (old @rows)[at]
-        }
-    }
-
-    invariant every at in 0..tile_side {
-      stencil.rows[at]
-        == if stencil.first <= at < row {
-          (old @rows)[at] & (old stencil).rows[at]
-        } else {
-          (old stencil).rows[at]
-        }
-    }
-
-    invariant every at in stencil.first..row { repeated != 0 or stencil.rows[at] == 0 }
 
     before = @rows[row]
     cells = stencil.rows[row]
-    proof ones_of_union(before, cells)
     @rows[row] = before | cells
     stencil.rows[row] = before & cells
     added += (cells & ~before).count_ones()
@@ -253,7 +234,6 @@ fn Bitmap.allocate(edit self, tile_x: Int, tile_y: Int) -> u32 {
   slot = @spare_slots.pop() else u32(@tiles.size)
   if slot == @tiles.size { @tiles.push(empty_tile()) } else { @tiles[slot] = empty_tile() }
   set_slot(edit @bands, tile_x, tile_y, slot)
-  prove every cell: Cell { tiles_hold(@bands, @tiles, cell) == (old self).holds(cell) }
   slot
 }
 
@@ -264,7 +244,6 @@ fn Bitmap.share_full(edit self, tile_x: Int, tile_y: Int) {
 
   @spare_slots.push(@slot(tile_x, tile_y))
   set_slot(edit @bands, tile_x, tile_y, full_slot)
-  prove every cell: Cell { tiles_hold(@bands, @tiles, cell) == (old self).holds(cell) }
 }
 
 fn set_slot(edit bands: List<Band>, tile_x: Int, tile_y: Int, slot: u32) {
@@ -301,11 +280,7 @@ pub inline fn Stencil.is_empty(self) -> Bool {
   }
 
   var cells: u64 = 0
-  for row in @first..@end {
-    invariant every at in @first..row { cells != 0 or @rows[at] == 0 }
-
-    cells |= @rows[row]
-  }
+  for row in @first..@end { cells |= @rows[row] }
 
   cells == 0
 }

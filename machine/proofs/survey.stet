@@ -35,9 +35,6 @@ proof fn tally_starts(strip: Strip, south: Int, field: Bitmap, treated: Bitmap) 
 
   claim Tally {}.is_up_to(-reach, south, strip, field, treated)
 
-  unfold cells_passed(strip, -reach, south)
-  unfold cells_passed_in(field, strip, -reach, south)
-  unfold cells_passed_in(treated, strip, -reach, south)
   count_same(
     all_cells(),
     cell => is_passed(cell, strip, -reach, south) and field.holds(cell),
@@ -187,7 +184,6 @@ proof fn survey_counts_what_it_sees(
 
   claim if sees_no(:untreated, sweep, section, field, treated) { ground.untreated == 0 }
 
-  prove is_ahead(far_end(sweep, section), sweep, section)
   if sees_only(:untreated, sweep, section, field, treated) {
     none_ahead(:treated, sweep, section, sweep.pieces, field, treated)
     none_ahead(:outside, sweep, section, sweep.pieces, field, treated)
@@ -214,9 +210,6 @@ proof fn none_ahead(
   if pieces > 0 {
     none_ahead(kind, sweep, section, pieces - 1, field, treated)
     strip = sweep.swept(pieces - 1, section)
-    prove every cell: Cell {
-      if strip.covers(cell) { is_ahead(cell, sweep, section) }
-    }
 
     count_same(all_cells(), cell => is_ground_in(kind, cell, strip, field, treated), _ => false)
   }

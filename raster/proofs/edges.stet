@@ -21,7 +21,6 @@ pub proof fn crossing_is_exact(a: GridPoint, b: GridPoint, cell: Cell) {
   claim passes_west(a, b, cell)
     == (edge.first_row() <= row < edge.end_row() and edge.crossing(row) <= column)
 
-  unfold edge.crossing(row)
   if a.y != b.y {
     ceiling_is_least(edge.dividend(row), (edge.north.y - edge.south.y) * units_per_cell, column)
   }
@@ -45,8 +44,6 @@ pub proof fn crossing_is_between_ends(a: GridPoint, b: GridPoint, cell: Cell) {
   claim if x >= max(a.x, b.x) {
     passes_west(a, b, cell) == (min(a.y, b.y) <= y < max(a.y, b.y))
   }
-
-  prove leftness(a, b, x, y) == (b.x - x) * (y - a.y) + (a.x - x) * (b.y - y)
 }
 
 proof fn crossing_follows_slope(edge: Edge, low: Int, high: Int) {
@@ -57,29 +54,10 @@ proof fn crossing_follows_slope(edge: Edge, low: Int, high: Int) {
   } else {
     edge.crossing(high) <= edge.crossing(low)
   }
-
-  unfold edge.crossing(low)
-  unfold edge.crossing(high)
-  divisor = (edge.north.y - edge.south.y) * units_per_cell
-  if divisor > 0 {
-    if edge.south.x <= edge.north.x {
-      prove edge.dividend(low) <= edge.dividend(high)
-      ceiling_grows(edge.dividend(low), edge.dividend(high), divisor)
-    } else {
-      prove edge.dividend(high) <= edge.dividend(low)
-      ceiling_grows(edge.dividend(high), edge.dividend(low), divisor)
-    }
-  }
 }
 
 proof fn ceiling_is_least(dividend: Int, divisor: Int, n: Int) {
   require divisor > 0
 
   claim (dividend.ceil_div(divisor) <= n) == (dividend <= n * divisor)
-}
-
-proof fn ceiling_grows(low: Int, high: Int, divisor: Int) {
-  require low <= high, divisor > 0
-
-  claim low.ceil_div(divisor) <= high.ceil_div(divisor)
 }

@@ -49,7 +49,6 @@ proof fn count_bounds_rows(tile: Tile) {
     tile.rows[row].count_ones() <= tile.count <= tile.rows[row].count_ones() + 63 * 64
   } by {
     sum_without(tile.rows, row, word => word.count_ones())
-    sum_bounds(tile.rows[..].without(row), word => word.count_ones(), 0, 64)
   }
 
   prove every row in 0..tile_side {
@@ -63,10 +62,6 @@ proof fn count_bounds_rows(tile: Tile) {
 proof fn ones_at_extremes(word: u64) {
   claim (word.count_ones() == 0) == (word == 0)
   claim (word.count_ones() == 64) == (word == u64.max_value())
-}
-
-proof fn ones_of_union(a: u64, b: u64) {
-  claim (a | b).count_ones() == a.count_ones() + (b & ~a).count_ones()
 }
 
 spec fn Tile.word(self, row: Int) -> u64 {
