@@ -115,6 +115,13 @@ test "a look-ahead goes round a circle once, however long it is" {
   expect (painter.area_of(ground.untreated) - min(laps, 1.0) * pi * (64.0 - 16.0)).abs() < 0.5
 }
 
+test "ground that a section would pass over twice is counted twice" {
+  var painter = square_job(20.0, Boom.even(4.0, 1), pose(10.0, 10.0, 0.0))
+  painter.move_to(pose(10.0, 10.0, 10.0), [false])
+  ground = painter.ground_ahead(LookAhead { length: 100.0 })[0]
+  expect (painter.area_of(ground.untreated) - 2.0 * pi * 4.0).abs() < 0.5
+}
+
 test "a look-ahead is at least one cell long" {
   painter = job_treated_behind()
   expect painter.ground_ahead(LookAhead { length: each(0.0, 0.04, 0.1) })

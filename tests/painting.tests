@@ -92,6 +92,14 @@ test "one move may cross the whole grid, but its arc may not leave it" {
   expect painter.totals() == Totals { field: 40_000, untreated: 24_000, once: 16_000, repeated: 0 }
 }
 
+test "an arc that stays on the grid may be longer than the grid is wide" {
+  // Half a circle, which passes through the field at its top.
+  radius = each(50_000.0, 100_000.0)
+  var painter = square_job(20.0, Boom.even(8.0, 1), pose(10.0 - radius, 10.0 - radius, 0.0))
+  painter.move_to(pose(10.0 + radius, 10.0 - radius, 180.0), [true])
+  expect painter.totals() == Totals { field: 40_000, untreated: 24_000, once: 16_000, repeated: 0 }
+}
+
 test "standing still paints nothing" {
   var painter = square_job(20.0, Boom.even(8.0, 4), pose(10.05, 10.05, each(0.0, 45.0, 90.0)))
   painter.move_to(painter.pose, all_on)
