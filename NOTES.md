@@ -11,7 +11,7 @@
 3. A section switches off when the treated share of the ground ahead exceeds the chosen limit. It stays on over fresh ground inside the field.
 4. Untreated, once-treated and repeatedly treated cells always add up to the field's total, and each count agrees with the map.
 5. Every missed or doubled cell is reported in exactly one patch.
-6. A position that's refused changes nothing.
+6. Bad input fails with a `Problem`, and a call that's refused changes nothing.
 
 ## Other rules
 - A turn of exactly 180 degrees between two poses is taken to be clockwise.
@@ -19,7 +19,9 @@
 - The course is measured again each time that the boom has moved 25 cm, so noise while standing doesn't change it. After a change of direction it can lag by up to 50 cm. It's straight ahead at the start, and after `jump_to`.
 - A machine that's reversing looks behind it.
 - In a turn whose radius is under half the boom's width, look-ahead distances are measured as if the radius were half the width. A look-ahead goes round a circle once at most.
+- Ground that a section would pass over twice within one look-ahead, as when it spins about a point of its own, is counted twice.
 - If a section's strip ahead has no cell's centre in it, the cell under the middle of its far end stands for it.
 - Every move is painted as it's given. Noise while standing with sections on shows as a doubled line, and so would a false jump of the position.
 - Where a boundary crosses or overlaps itself, all the ground that it winds around is in the field.
+- A `min_area` that's NaN is refused, and a negative one leaves no patch out.
 - Patches of equal size are listed from south to north, and then from west to east.

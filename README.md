@@ -36,7 +36,7 @@ Positions are metres east and north on a flat map, such as a UTM zone. A pose is
 | `Field.new(boundary, holes, cell_size)` | Lays out the cells, which are 10 cm by default. A cell is inside a shape if its centre is. |
 | `Boom.new(widths)`, `Boom.even(width, sections)` | Describes the sections. |
 | `Painter.new(field, boom, start)` | Starts a job. |
-| `move_to(pose, sections_on)` | Paints the strips of the sections that were on, along an arc from the last pose. It needs one Bool for each section. Ground outside the field isn't recorded. |
+| `move_to(pose, sections_on)` | Paints the strips of the sections that were on, along an arc from the last pose. It fails unless there's one Bool for each section. Ground outside the field isn't recorded. |
 | `jump_to(pose)` | Moves without painting, as after losing the signal. |
 | `sections_wanted(look)` | Says which sections should be on. |
 | `ground_ahead(look)` | Gives the counts of cells behind that answer. |
@@ -47,21 +47,38 @@ Positions are metres east and north on a flat map, such as a UTM zone. A pose is
 
 A `LookAhead` covers `length` metres, starting `skip` metres ahead, along the machine's present curve. Set `skip` to speed times the gate's delay, and `length` to at least the distance between positions. A section is off if over `treated_limit` percent of the field's ground there is treated, if over `outside_limit` percent of the ground is outside the field, or if all of it is. Both limits are 50 by default.
 
-Bad input fails with a `Problem`. So that the arithmetic is exact, a field can be 524,288 cells across (52 km at 10 cm), and the boom and the ground ahead have to stay within twice that of its south-west corner.
+Bad input fails with a `Problem`, and changes nothing. There are two exceptions. A limit is a `Percent`, so one outside 0 to 100 panics where you build the `LookAhead`: check a number from outside with `Percent.of(n)`. And nothing but memory limits the number of sections or corners.
+
+So that the arithmetic is exact, a field can be 524,288 cells across (52 km at 10 cm), and the boom and the ground ahead have to stay within twice that of its south-west corner.
 
 ## Speed
 Cells are bits in tiles of 64 by 64, and a tile has memory of its own only while it's partly set. bench/main.stet spreads 1,000 hectares, a billion cells, with a 36 m boom of 12 sections. On one core of a Xeon server, a look-ahead and a move together take 4 to 7 microseconds, the tiles take under 40 MB, and listing the patches takes under 0.1 s. The largest field allowed takes about 20 s to lay out, 30 s to list and 500 MB.
 
 ## What's proved
-- Given the counts of the cells ahead, a section is on exactly when neither limit is exceeded and some of the ground is in the field. Counting those cells is only tested.
-- The three totals add up to the field's. That each one agrees with the map is only tested.
-- A `move_to` or `jump_to` that's refused changes nothing, and `jump_to` paints nothing.
+The proofs start from the field's cells, and from the corners of the strips once they've been rounded to 1024ths of a cell. A strip covers a cell if the cell's centre is inside it by the even-odd rule. They're about calls that return.
+
+**Seams** (raster/seams.stet, machine/boom.stet)
+- A strip has the very same corners as the strips beside it, and as the next one, within a move and from one move to the next.
+- No gap: each cell inside the outline of two strips that share a side is in exactly one of them, even if its centre is on the seam.
+- No false overlap: two strips that lie on opposite sides of a line, such as their seam, have no cell in common. Strips that fold back over a seam, as in a tight turn, can overlap, since that ground really is passed twice.
+
+**Painting** (coverage.stet, down to the edges' crossings and the tiles' bits)
+- A new job has nothing treated. A move treats each cell of the field once more for each strip that covers it, of the sections that are on, and changes no other cell. Twice and more aren't told apart.
+- A `move_to` or `jump_to` that's refused changes nothing, and `jump_to` paints nothing. A move with the wrong number of sections is refused. Which poses are refused is only tested.
+
+**Totals**
+- Treated cells lie within the field, and doubled ones within the treated.
+- Each total is the number of cells that the map shows that way, so none is negative, and the three add up to the field's. `treatment_at` reads that same map. Finding the cell under its point is only tested.
+
+**Switching**
+- `ground_ahead` gives the exact numbers of untreated, treated and outside cells in each section's strips ahead. If they cover no cell, it counts one that stands for them. Where those strips lie, and which cell that is, are only tested.
+- `sections_wanted` has a section on exactly when, by those counts, neither limit is exceeded and some of the ground is in the field.
+- So it's on if all of those cells, and the one that would stand for them, are untreated cells of the field. It's off if none of them is, unless `treated_limit` is 100.
 
 ## What's only tested
-- Strips meet with no gap and no false overlap: in straight runs at any heading, in circles, and with cells' centres exactly on the seams.
-- Strips, twisted ones included, and boundaries fill the same cells as a plain winding test.
-- Each cell is treated as often as a section passes over it, by a separate model of random drives with tight turns and reversing.
-- In a steady turn, the ground ahead is the ground that's painted next.
-- Patches are those that a flood fill finds, and they add up to the totals.
-
-Indexes and overflow that aren't proved safe are checked at run time.
+- All that's done in floats: where the joints are at a pose, the arc between two poses, and areas in square metres. Each cell is treated as often as a section passes over it, by a separate model of random drives with tight turns and reversing. Straight runs at any heading and closed circles leave no gap and no overlap.
+- The course, and NOTES.md's rules about it. In a steady turn, a slide or reverse, the ground ahead is the ground that's painted next, with or without a skip.
+- A boundary and its holes fill the same cells as a plain winding test.
+- Patches are those that a flood fill finds, they add up to the totals, and they're listed in order and left out by area as described.
+- That no input stops the program, by generated calls with NaNs, infinities and extreme sizes. Indexes and overflow that aren't proved safe are checked at run time.
+- test/widest_field.sh runs the optimized package on a field that spans the whole size allowed. slow/largest_field.stet fills that whole square, and is run by hand.
