@@ -58,7 +58,7 @@ Cells are bits in tiles of 64 by 64, and a tile has memory of its own only while
 The proofs start from the field's cells, and from the corners of the strips once they've been rounded to 1024ths of a cell. A strip covers a cell if the cell's centre is inside it by the even-odd rule. They're about calls that return.
 
 **Seams** (raster/seams.stet, machine/boom.stet)
-- A strip has the very same corners as the strips beside it, and as the next one, within a move and from one move to the next.
+- A strip shares the exact corners of each side with the strip beyond that side, within a move and from one move to the next.
 - No gap: each cell inside the outline of two strips that share a side is in exactly one of them, even if its centre is on the seam.
 - No false overlap: two strips that lie on opposite sides of a line, such as their seam, have no cell in common. Strips that fold back over a seam, as in a tight turn, can overlap, since that ground really is passed twice.
 
