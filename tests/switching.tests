@@ -134,3 +134,17 @@ test "a look-ahead that makes no sense is refused" {
   expect painter.sections_wanted(LookAhead { length: each(1e6, 1e308) }) fails :too_far
   expect painter.sections_wanted(LookAhead { length: 1.0, skip: 1e308 }) fails :too_far
 }
+
+test "a slow gate shuts in time in a tight turn too" {
+  // The east half of the field is treated, and a 36 m boom turns towards it on a radius of 8 m.
+  var painter = square_job(60.0, Boom.even(36.0, 4), pose(48.0, 0.0, 0.0))
+  painter.move_to(pose(48.0, 60.0, 0.0), all_on)
+  (pivot, at_edge) = (Point { x: 30.0, y: 30.0 }, pose(30.0, 38.0, 90.0))
+  degrees_per_metre = (1.0 / 8.0).to_degrees()
+  painter.jump_to(turned(at_edge, pivot, -5.0 * degrees_per_metre))
+  painter.move_to(turned(at_edge, pivot, -4.0 * degrees_per_metre), [false; 4])
+
+  // It has 4 m to go, and the outer section is the first.
+  expect painter.sections_wanted(LookAhead { length: 0.5, skip: 3.4 })[0]
+  expect not painter.sections_wanted(LookAhead { length: 0.5, skip: 4.1 })[0]
+}
