@@ -1,8 +1,9 @@
 // Which ground a look-ahead covers.
 import coverage { Boom, Field, GroundAhead, LookAhead, Painter, Point, Pose }
 import math { pi }
+import random
 import ../ground/shapes { rectangle }
-import ./driving { ahead_of, pose, square_job, turned }
+import ./driving { ahead_of, degrees_per_metre, pose, square_job, turned }
 
 const all_off = [false; 4]
 
@@ -52,14 +53,34 @@ test "a skip follows the turn, going forward or back" {
   var painter = job_with_bands(pose(11.013, 8.027, 0.0))
   pivot = Point { x: 11.013 + radius, y: 8.027 }
 
-  // One metre's turn. A radius under half the boom's width counts as half the width.
-  degrees = direction * (1.0 / max(radius.abs(), 4.0)).to_degrees().copysign(radius)
+  degrees = direction * degrees_per_metre(radius)
   painter.move_to(turned(painter.pose, pivot, degrees), all_off)
   from = turned(painter.pose, pivot, 3.0 * degrees)
 
   // An arc of 2 m would need exactly five pieces, so rounding could draw the two differently.
   to = turned(painter.pose, pivot, 4.9 * degrees)
   check_comes_true(painter, LookAhead { length: 1.9, skip: 3.0 }, from, to)
+}
+
+test "in any turn that can be steered, skip and length are metres that the machine travels" {
+  var rng = random.new(each(0..60))
+  boom = Boom.even(2.0 + 38.0 * rng.float(), 4)
+  field = Field.new(rectangle(-50.0, -50.0, 50.0, 50.0))
+
+  // The pivot is on any side of the boom, since a boom is seldom in line with the axle.
+  (pivot, radius) = (Point { x: 0.0, y: 0.0 }, 2.01 + 20.0 * rng.float().powi(2))
+  start = turned(pose(radius, 0.0, 360.0 * rng.float()), pivot, 360.0 * rng.float())
+  degrees = each(1.0, -1.0) * (1.0 / radius).to_degrees()
+
+  // It treats a stretch of the turn, and then sees all of that ground ahead and no other.
+  look = LookAhead { length: 0.5 + rng.float(), skip: 4.0 * rng.float() }
+  var painter = Painter.new(field, boom, turned(start, pivot, look.skip * degrees))
+  painter.move_to(turned(start, pivot, (look.skip + look.length) * degrees), [true; 4])
+  painter.jump_to(turned(start, pivot, -0.3 * degrees))
+  painter.move_to(start, all_off)
+  grounds = painter.ground_ahead(look)
+  expect grounds.sum(ground => ground.treated) >= painter.totals().once + painter.totals().repeated
+  expect grounds.sum(ground => ground.untreated) == 0
 }
 
 test "a skip follows a straight course, even in reverse or sliding down a slope" {

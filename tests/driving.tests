@@ -21,6 +21,12 @@ pub fn turned(from: Pose, centre: Point, degrees: F64) -> Pose {
   pose(centre.x + x * cos + y * sin, centre.y - x * sin + y * cos, from.heading + degrees)
 }
 
+// How far a machine turns in one metre, about a pivot that's `radius` to its right. A radius under
+// 2 m is a turn on the spot, which is measured at the ends of an 8 m boom.
+pub fn degrees_per_metre(radius: F64) -> F64 {
+  (1.0 / if radius.abs() < 2.0 { 4.0 } else { radius.abs() }).to_degrees().copysign(radius)
+}
+
 pub fn treatment(painter: Painter, x: F64, y: F64) -> Treatment? {
   painter.treatment_at(Point { x, y })
 }

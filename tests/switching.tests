@@ -1,7 +1,7 @@
 import coverage { Boom, Field, GroundAhead, LookAhead, Painter, Point }
 import random
 import ../ground/shapes { rectangle }
-import ./driving { ahead_of, pose, square_job, turned }
+import ./driving { ahead_of, degrees_per_metre, pose, square_job, turned }
 
 const all_on = [true; 4]
 const strict = LookAhead { length: 1.0, treated_limit: 0 }
@@ -72,7 +72,7 @@ test "in a steady turn, the ground ahead is the ground that's painted next" {
   var painter = job_with_one_pass()
   painter.jump_to(pose(11.013, 8.027, 0.0))
   pivot = Point { x: 11.013 + radius, y: 8.027 }
-  degrees = (1.0 / max(radius.abs(), 4.0)).to_degrees().copysign(radius)
+  degrees = degrees_per_metre(radius)
   painter.move_to(turned(painter.pose, pivot, degrees), [false; 4])
 
   section = each(0..4)
@@ -140,9 +140,8 @@ test "a slow gate shuts in time in a tight turn too" {
   var painter = square_job(60.0, Boom.even(36.0, 4), pose(48.0, 0.0, 0.0))
   painter.move_to(pose(48.0, 60.0, 0.0), all_on)
   (pivot, at_edge) = (Point { x: 30.0, y: 30.0 }, pose(30.0, 38.0, 90.0))
-  degrees_per_metre = (1.0 / 8.0).to_degrees()
-  painter.jump_to(turned(at_edge, pivot, -5.0 * degrees_per_metre))
-  painter.move_to(turned(at_edge, pivot, -4.0 * degrees_per_metre), [false; 4])
+  painter.jump_to(turned(at_edge, pivot, -5.0 * degrees_per_metre(8.0)))
+  painter.move_to(turned(at_edge, pivot, -4.0 * degrees_per_metre(8.0)), [false; 4])
 
   // It has 4 m to go, and the outer section is the first.
   expect painter.sections_wanted(LookAhead { length: 0.5, skip: 3.4 })[0]
