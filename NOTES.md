@@ -18,7 +18,7 @@
 - An arc is painted to within a sixteenth of a cell.
 - The course is measured again each time that the boom has moved 25 cm, so noise while standing doesn't change it. After a change of direction it can lag by up to 50 cm. It's straight ahead at the start, and after `jump_to`.
 - A machine that's reversing looks behind it.
-- In a turn whose radius is under half the boom's width, look-ahead distances are measured as if the radius were half the width. A look-ahead goes round a circle once at most.
+- Look-ahead distances are those that the boom's middle travels. On a radius of under 2 m the machine is turning on the spot, and they're measured as if the radius were half the boom's width, if that's more. A look-ahead goes round a circle once at most.
 - Ground that a section would pass over twice within one look-ahead, as when it spins about a point of its own, is counted twice.
 - If a section's strip ahead has no cell's centre in it, the cell under the middle of its far end stands for it.
 - Every move is painted as it's given. Noise while standing with sections on shows as a doubled line, and so would a false jump of the position.

@@ -45,7 +45,7 @@ Positions are metres east and north on a flat map, such as a UTM zone. A pose is
 | `treatment_at(point)` | Reads one cell, as for drawing a map. |
 | `tile_bytes()` | Says how much memory the tiles use. |
 
-A `LookAhead` covers `length` metres, starting `skip` metres ahead, along the machine's present curve. Set `skip` to speed times the gate's delay, and `length` to at least the distance between positions. A section is off if over `treated_limit` percent of the field's ground there is treated, if over `outside_limit` percent of the ground is outside the field, or if all of it is. Both limits are 50 by default.
+A `LookAhead` covers `length` metres, starting `skip` metres ahead, along the curve that the boom's middle is following. Set `skip` to speed times the gate's delay, and `length` to at least the distance between positions. A section is off if over `treated_limit` percent of the field's ground there is treated, if over `outside_limit` percent of the ground is outside the field, or if all of it is. Both limits are 50 by default.
 
 Bad input fails with a `Problem`, and changes nothing. There are two exceptions. A limit is a `Percent`, so one outside 0 to 100 panics where you build the `LookAhead`: check a number from outside with `Percent.of(n)`. And nothing but memory limits the number of sections or corners.
 

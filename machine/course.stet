@@ -6,6 +6,9 @@ import ./motion { Motion, Pose }
 // machine that's creeping or standing would point it in a new direction each time.
 const baseline = 0.25
 
+// No tractor steers on a radius of under this many metres, so a tighter turn is one on the spot.
+const tightest_steering = 2.0
+
 // `per_metre` is the last motion that was measured, and the next is measured from `anchor`.
 pub type Course { anchor: Pose, per_metre: Motion }
 
@@ -15,10 +18,11 @@ pub fn Course.straight_from(pose: Pose) -> Course {
 
 pub fn Course.follow(edit self, pose: Pose, boom_width: F64) {
   moved = Motion.between(@anchor, pose)
-
-  // The middle of a boom that turns on the spot goes nowhere, so then its ends are measured.
-  metres = max(moved.forward.hypot(moved.rightward), moved.turn.abs() * boom_width / 2.0)
-  if metres >= baseline {
+  at_middle = moved.forward.hypot(moved.rightward)
+  furthest = max(at_middle, moved.turn.abs() * boom_width / 2.0)
+  if furthest >= baseline {
+    // The middle of a boom that turns on the spot goes nowhere, so then its ends are measured.
+    metres = if at_middle < moved.turn.abs() * tightest_steering { furthest } else { at_middle }
     self = Course { anchor: pose, per_metre: moved.scaled(1.0 / metres) }
   }
 }
