@@ -12,11 +12,18 @@ const arc_tolerance = 1.0 / 16.0
 // No arc on the grid is longer than the grid's perimeter, in cells.
 const longest_arc = 8 * max_coordinate / units_per_cell
 
+// A 54 m boom with a section for each 25 cm has 216. A sweep holds every joint at up to 10,000
+// poses, which at this limit takes 160 MB.
+const max_sections = 1024
+
 // `joints` has the ends of the sections, in metres to the right of the middle.
 pub type Boom { joints: List<F64>, pub readonly width: F64 }
+  claim 2 <= @joints.size <= max_sections + 1
 
 // The sections' widths in metres, from the driver's left to right.
 pub fn Boom.new(widths: [F64]) -> Boom fails Problem {
+  claim if succeeds { result.sections() == widths.size }
+
   width = widths.sum()
   if widths.is_empty() or not widths.all(each => each > 0.0) or not width.is_finite() {
     fail Problem.bad_boom
@@ -29,6 +36,8 @@ pub fn Boom.new(widths: [F64]) -> Boom fails Problem {
 
 // A boom whose sections are all the same width.
 pub fn Boom.even(width: F64, sections: Int) -> Boom fails Problem {
+  claim if succeeds { result.sections() == sections }
+
   if sections < 1 { fail Problem.bad_boom }
   Boom.new(List.filled(sections, width / F64(sections)))
 }

@@ -1,6 +1,7 @@
 // Whatever a caller passes, each call returns or fails with a Problem, and the rules still hold.
 import coverage { Boom, Field, LookAhead, Painter, Percent, Point, Pose }
 import ../ground/shapes { rectangle }
+import ./driving { square_job }
 
 table Odd        | value: F64 {
   nan            | F64.nan()
@@ -101,4 +102,26 @@ test "any field and boom are either refused or can be painted" (
   painter.move_to(corners[2].pose(cell_size), [true, true]) catch _ {}
   _ = painter.sections_wanted(LookAhead { length: cell_size }) catch _ { [] }
   expect painter.missed_patches().sum(patch => patch.cells) == painter.totals().untreated
+}
+
+fn check_section_count(sections: Int) {
+  boom = Boom.even(24.0, sections) catch problem {
+    expect problem == :bad_boom and not (1 <= sections <= 1024)
+    return
+  }
+
+  expect 1 <= sections <= 1024
+  var painter = square_job(30.0, boom, Pose { x: 15.0, y: 0.0, heading: 0.0 })
+  sections_on = painter.sections_wanted(LookAhead { length: 1.0 })
+  painter.move_to(Pose { ..painter.pose, y: 1.0 }, sections_on)
+  expect painter.totals().once == 2400
+}
+
+test "any number of sections is either refused or can be painted" (sections: Int) {
+  check_section_count(sections)
+}
+
+test "a boom may have 1,024 sections, and no more" {
+  check_section_count(each(0, 1, 1024, 1025))
+  expect Boom.new(List.filled(1025, 0.1)) fails :bad_boom
 }
