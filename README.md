@@ -34,7 +34,7 @@ Positions are metres east and north on a flat map, such as a UTM zone. A pose is
 | Call | What it does |
 |-|-|
 | `Field.new(boundary, holes, cell_size)` | Lays out the cells, which are 10 cm by default. A cell is inside a shape if its centre is. |
-| `Boom.new(widths)`, `Boom.even(width, sections)` | Describes the sections. |
+| `Boom.new(widths)`, `Boom.even(width, sections)` | Describes the sections, of which there can be up to 1,024. |
 | `Painter.new(field, boom, start)` | Starts a job. |
 | `move_to(pose, sections_on)` | Paints the strips of the sections that were on, along an arc from the last pose. It fails unless there's one Bool for each section. Ground outside the field isn't recorded. |
 | `jump_to(pose)` | Moves without painting, as after losing the signal. |
@@ -47,7 +47,7 @@ Positions are metres east and north on a flat map, such as a UTM zone. A pose is
 
 A `LookAhead` covers `length` metres, starting `skip` metres ahead, along the curve that the boom's middle is following. Set `skip` to speed times the gate's delay, and `length` to at least the distance between positions. A section is off if over `treated_limit` percent of the field's ground there is treated, if over `outside_limit` percent of the ground is outside the field, or if all of it is. Both limits are 50 by default.
 
-Bad input fails with a `Problem`, and changes nothing. There are two exceptions. A limit is a `Percent`, so one outside 0 to 100 panics where you build the `LookAhead`: check a number from outside with `Percent.of(n)`. And nothing but memory limits the number of sections or corners.
+Bad input fails with a `Problem`, and changes nothing. There are two exceptions. A limit is a `Percent`, so one outside 0 to 100 panics where you build the `LookAhead`: check a number from outside with `Percent.of(n)`. And nothing but memory limits the number of corners.
 
 So that the arithmetic is exact, a field can be 524,288 cells across (52 km at 10 cm), and the boom and the ground ahead have to stay within twice that of its south-west corner.
 

@@ -20,7 +20,7 @@ Problem is Shown {
       :empty_field => "the field has no cells in it"
       :field_too_large => "the field is over 524,288 cells across, so it needs a larger cell size"
       :too_far => "a position is over 1,048,576 cells from the field's south-west corner"
-      :bad_boom => "a boom needs at least one section, each a positive number of metres wide"
+      :bad_boom => "a boom needs 1 to 1,024 sections, each a positive number of metres wide"
       :bad_look_ahead => "a look-ahead's length and skip must be finite, and not negative"
       :wrong_section_count => "a move needs one Bool for each of the boom's sections"
       :bad_min_area => "the least area of a patch must be a number"

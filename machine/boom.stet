@@ -24,10 +24,9 @@ pub type Boom { joints: List<F64>, pub readonly width: F64 }
 pub fn Boom.new(widths: [F64]) -> Boom fails Problem {
   claim if succeeds { result.sections() == widths.size }
 
+  check_section_count(widths.size)
   width = widths.sum()
-  if widths.is_empty() or not widths.all(each => each > 0.0) or not width.is_finite() {
-    fail Problem.bad_boom
-  }
+  if not widths.all(each => each > 0.0) or not width.is_finite() { fail Problem.bad_boom }
 
   var joints: List<F64> = [-width / 2.0]
   for index, each in widths { joints.push(joints[index] + each) }
@@ -38,8 +37,12 @@ pub fn Boom.new(widths: [F64]) -> Boom fails Problem {
 pub fn Boom.even(width: F64, sections: Int) -> Boom fails Problem {
   claim if succeeds { result.sections() == sections }
 
-  if sections < 1 { fail Problem.bad_boom }
+  check_section_count(sections)
   Boom.new(List.filled(sections, width / F64(sections)))
+}
+
+fn check_section_count(sections: Int) {
+  if not (1 <= sections <= max_sections) { fail Problem.bad_boom }
 }
 
 pub fn Boom.sections(self) -> Int { @joints.size - 1 }

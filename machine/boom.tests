@@ -41,9 +41,5 @@ test "so is a turn in which the boom slides sideways" {
 test "a boom that makes no sense is refused" {
   expect Boom.new([]) fails :bad_boom
   expect Boom.new([1.0, each(0.0, -0.5, F64.nan(), F64.infinity())]) fails :bad_boom
-  expect Boom.even(24.0, each(0, -1)) fails :bad_boom
-}
-
-test "a huge number of sections is refused" {
-  expect Boom.even(24.0, Int.max_value()) fails :bad_boom
+  expect Boom.even(24.0, each(0, -1, Int.max_value())) fails :bad_boom
 }
