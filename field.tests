@@ -1,3 +1,4 @@
+import tasks
 import ./ground/shapes { rectangle }
 
 fn Field.has(self, x: F64, y: F64) -> Bool {
@@ -45,4 +46,11 @@ test "a field may be 524,288 cells across, and no more" {
   expect Field.new(rectangle(0.0, 0.0, 524_288.0, 1.0), cell_size: 1.0).cells.count == 524_288
   expect Field.new(rectangle(0.0, 0.0, 1.0, 524_289.0), cell_size: 1.0) fails :field_too_large
   expect Field.new(rectangle(-1e308, 0.0, 1e308, 1.0)) fails :field_too_large
+}
+
+test "a boundary that zigzags doesn't fill the memory" {
+  // 400 corners, which go up and down a field that's 40 m wide and 500 m long.
+  corners = List.filled_by(400, at => Point { x: F64(at) / 10.0, y: F64(at % 2) * 500.0 })
+  field = tasks.isolated(limits: tasks.Limits { memory: 8 << 20 }, () => Field.new(corners))
+  expect field.cells.bytes() < 1 << 20
 }
