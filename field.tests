@@ -1,3 +1,4 @@
+import random
 import tasks
 import ./ground/shapes { rectangle }
 
@@ -53,4 +54,20 @@ test "a boundary that zigzags doesn't fill the memory" {
   corners = List.filled_by(400, at => Point { x: F64(at) / 10.0, y: F64(at % 2) * 500.0 })
   field = tasks.isolated(limits: tasks.Limits { memory: 8 << 20 }, () => Field.new(corners))
   expect field.cells.bytes() < 1 << 20
+}
+
+test "a field takes memory for its corners and its tiles, and not for each row of each side" {
+  var rng = random.new(each(0..3))
+  (boundary_corners, hole_corners, holes) = each((300, 0, 0), (0, 300, 1), (0, 3, 100))
+  boundary = rectangle(-0.1, 0.0, 6.1, 1000.0) + scattered(edit rng, boundary_corners)
+  ponds = List.filled_by(holes, _ => scattered(edit rng, hole_corners))
+
+  // The tiles of a field this size come to 100 kB at most.
+  limits = tasks.Limits { memory: 300_000 + 5000 * (boundary_corners + hole_corners * holes) }
+  expect tasks.isolated(limits, () => Field.new(boundary, ponds)).cells.count > 0
+}
+
+// Corners anywhere in a field that's 6 m wide and 1 km long.
+fn scattered(edit rng: random.Rng, corners: Int) -> List<Point> {
+  List.filled_by(corners, _ => Point { x: 6.0 * rng.float(), y: 1000.0 * rng.float() })
 }
