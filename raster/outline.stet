@@ -3,22 +3,36 @@ import ./edges { Edge, GridPoint }
 import ./tiles { Bitmap, Stencil, bits_from, tile_shift, tile_side }
 
 // Ring 0 is the outline, and the others are holes. `turn` is 1 going north and -1 going south.
+type Side { edge: Edge, ring: Int, turn: Int }
+
 type Crossing { column: Int, ring: Int, turn: Int }
 
 type Run { row: Int, from: Int, to: Int }
 
 // Returns the cells that the first ring winds around and none of the others does. Winding, unlike
 // counting crossings, makes no hole where a boundary that was driven overlaps its own start.
+//
+// It works on one row of tiles at a time, since the crossings of every row at once could take far
+// more memory than the bitmap.
 pub fn fill(rings: [List<GridPoint>]) -> Bitmap {
   require rings.size > 0
 
-  rows = crossings_by_row(rings)
+  var waiting = sides_of(rings), sides = List<Side>()
+  waiting.sort_by_int(side => -side.edge.first_row())
+  end_row = waiting.filter(side => side.ring == 0).map(side => side.edge.end_row()).max() else 0
+
   var bitmap = Bitmap.new(), runs = List<Run>()
   var windings = List.filled(rings.size, 0)
-  for base in 0..rows.size by tile_side {
+  for base in 0..end_row by tile_side {
+    while waiting.last() is some(side) and side.edge.first_row() < base + tile_side {
+      sides.push(side)
+      _ = waiting.pop()
+    }
+
+    sides.retain(side => side.edge.end_row() > base)
     runs.clear()
-    for row in base..min(base + tile_side, rows.size) {
-      find_runs(row, rows[row], edit windings, edit runs)
+    for at, crossings in crossings_by_row(sides, base) {
+      find_runs(base + at, crossings, edit windings, edit runs)
     }
 
     add_band(edit bitmap, base >> tile_shift, runs)
@@ -27,21 +41,29 @@ pub fn fill(rings: [List<GridPoint>]) -> Bitmap {
   bitmap
 }
 
-// Where the rings cross each row, from row 0 to the outline's last, in order from the west.
-fn crossings_by_row(rings: [List<GridPoint>]) -> List<List<Crossing>> {
-  var rows = List<List<Crossing>>()
+fn sides_of(rings: [List<GridPoint>]) -> List<Side> {
+  var sides = List<Side>()
   for ring, corners in rings {
     for index, a in corners {
       b = corners[(index + 1) % corners.size]
-      edge = Edge.between(a, b)
-      if ring == 0 and edge.end_row() > rows.size { rows.grow_to(edge.end_row(), []) }
-      from = max(edge.first_row(), 0)
-      to = min(edge.end_row(), rows.size)
-      if from >= to { continue }
-
-      turn = (b.y - a.y).sign()
-      edge.each_crossing(from, to, (row, column) => rows[row].push(Crossing { column, ring, turn }))
+      sides.push(Side { edge: Edge.between(a, b), ring, turn: (b.y - a.y).sign() })
     }
+  }
+
+  sides
+}
+
+// Where the sides cross each row of the tiles that start at row `base`, in order from the west.
+fn crossings_by_row(sides: [Side], base: Int) -> List<List<Crossing>> {
+  var rows = List.filled(tile_side, List<Crossing>())
+  for side in sides {
+    from = max(side.edge.first_row(), base)
+    to = min(side.edge.end_row(), base + tile_side)
+    if from >= to { continue }
+
+    side.edge.each_crossing(from, to, (row, column) => {
+      rows[row - base].push(Crossing { column, ring: side.ring, turn: side.turn })
+    })
   }
 
   for edit crossings in rows { crossings.sort_by(crossing => crossing.column) }
