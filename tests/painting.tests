@@ -1,4 +1,4 @@
-import coverage { Boom, Field, Painter, Point, Totals }
+import coverage { Boom, Field, Painter, Point, Pose, Totals }
 import math { pi }
 import ../ground/shapes { rectangle }
 import ./driving { ahead_of, pose, square_job, treatment, turned }
@@ -55,6 +55,14 @@ test "a half turn on the spot treats a disc once, in one move or in many" {
 
   expect painter.totals().repeated == 0
   expect (painter.area_of(painter.totals().once) - pi * 36.0).abs() < 0.3
+}
+
+test "a half turn goes clockwise from a heading that isn't a whole number" {
+  // Going clockwise, the left section passes over the ground that was ahead.
+  start = pose(10.0, 10.0, 264.4)
+  var painter = square_job(20.0, Boom.even(12.0, 2), start)
+  painter.move_to(Pose { ..start, heading: 84.4 }, [true, false])
+  expect treatment(painter, 7.0, 10.0) == :once and treatment(painter, 13.0, 10.0) == :untreated
 }
 
 test "in a tight turn the inner end sweeps backward, and doubles only what it really passes twice" {
