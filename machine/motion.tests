@@ -29,6 +29,14 @@ test "a turn goes the short way round, and a half turn goes clockwise" {
   expect (motion.turn.to_degrees() - turn).abs() < 1e-9
 }
 
+test "so it does from any heading that's given in thousandths of a degree" (heading: i32) {
+  thousandths = each(180_000, -180_000, 179_999, -179_999, 1, -1, 0)
+  from = Pose { x: 0.0, y: 0.0, heading: F64(heading) / 1000.0 }
+  to = Pose { ..from, heading: F64(Int(heading) + thousandths) / 1000.0 }
+  wanted = if thousandths == -180_000 { 180.0 } else { F64(thousandths) / 1000.0 }
+  expect (Motion.between(from, to).turn.to_degrees() - wanted).abs() < 1e-6
+}
+
 test "the motion between two poses leads from one to the other" (a: [i16; 3], b: [i16; 3]) {
   from = Pose { x: F64(a[0]), y: F64(a[1]), heading: F64(a[2]) }
   to = Pose { x: F64(b[0]), y: F64(b[1]), heading: F64(b[2]) }
