@@ -14,7 +14,7 @@
 6. Bad input fails with a `Problem`, and a call that's refused changes nothing.
 
 ## Other rules
-- A turn of exactly 180 degrees between two poses is taken to be clockwise.
+- A turn of 180 degrees between two poses, give or take a millionth, is taken to be clockwise.
 - An arc is painted to within a sixteenth of a cell.
 - The course is measured again each time that the boom has moved 25 cm, so noise while standing doesn't change it. After a change of direction it can lag by up to 50 cm. It's straight ahead at the start, and after `jump_to`.
 - A machine that's reversing looks behind it.

@@ -23,9 +23,15 @@ fn within_half_turn(degrees: F64) -> F64 {
   if clockwise > 180.0 { clockwise - 360.0 } else { clockwise }
 }
 
+// Degrees clockwise, the short way round. A half turn is clockwise even if rounding leaves it a
+// hair over, as it does from 264.4 to 84.4.
+fn turn_between(from: F64, to: F64) -> F64 {
+  degrees = within_half_turn(within_half_turn(to) - within_half_turn(from))
+  if degrees < -179.999_999 { degrees + 360.0 } else { degrees }
+}
+
 pub fn Motion.between(from: Pose, to: Pose) -> Motion {
-  turn =
-    within_half_turn(within_half_turn(to.heading) - within_half_turn(from.heading)).to_radians()
+  turn = turn_between(from.heading, to.heading).to_radians()
   halfway = from.angle() + turn / 2.0
   (sin, cos) = (halfway.sin(), halfway.cos())
   east = (to.x - from.x) / chord_per_arc(turn)
