@@ -1,5 +1,6 @@
 import coverage { Boom, Field, Painter, Point, Pose, Totals }
 import math { pi }
+import random
 import ../ground/shapes { rectangle }
 import ./driving { ahead_of, pose, square_job, treatment, turned }
 
@@ -77,6 +78,38 @@ test "in a tight turn the inner end sweeps backward, and doubles only what it re
   totals = painter.totals()
   expect (painter.area_of(totals.repeated) - pi * 9.0 / 4.0).abs() < 0.1
   expect (painter.area_of(totals.once + totals.repeated) - 80.0 - pi * 25.0 / 4.0).abs() < 0.1
+}
+
+test "twisted strips leave no gap, and overlap only where the boom moves less than it's rounded" {
+  // The boom points east at first, and turns a right angle about a point inside a section.
+  moves = each(1, 30, 90, 3600)
+  var rng = random.new(each(0..8))
+  start = pose(14.0 + rng.float(), 14.0 + rng.float(), 0.0)
+  pivot = Point { x: start.x + 9.0 * rng.float(), y: start.y }
+  field = Field.new(rectangle(-10.0, -10.0, 40.0, 40.0), cell_size: 0.5)
+  var painter = Painter.new(field, Boom.even(24.0, 4), start)
+  for move in 1..=moves {
+    painter.move_to(turned(start, pivot, 90.0 * F64(move) / F64(moves)), all_on)
+  }
+
+  // This near the pivot, the boom goes under a 1024th of a cell in a move.
+  blurred = 0.5 / 1024.0 / (pi / 2.0 / F64(moves))
+  (left, right) = (12.0 + (pivot.x - start.x), 12.0 - (pivot.x - start.x))
+  for row in -20..80 {
+    for column in -20..80 {
+      (x, y) = (F64(column) / 2.0 + 0.25, F64(row) / 2.0 + 0.25)
+      (east, north) = (x - pivot.x, y - pivot.y)
+      from_pivot = east.hypot(north)
+      reach = if north > 0.0 { left } else { right }
+      found = treatment(painter, x, y)
+      expect found != :repeated or from_pivot < blurred
+
+      // An arc may be drawn a sixteenth of a cell out, and a straight side a 1024th.
+      if (from_pivot - reach).abs() > 0.5 / 16.0 and min(east.abs(), north.abs()) > 0.5 / 1024.0 {
+        expect (found != :untreated) == (east * north < 0.0 and from_pivot < reach)
+      }
+    }
+  }
 }
 
 test "a full circle closes on itself with no gap and no overlap" {
