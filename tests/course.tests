@@ -83,6 +83,18 @@ test "in any turn that can be steered, skip and length are metres that the machi
   expect grounds.sum(ground => ground.untreated) == 0
 }
 
+test "on the spot, a turn is noticed and measured at the ends of the boom" {
+  (half_width, radius) = (each(3.0, 9.0), each(0.0, 1.9))
+  pivot = Point { x: 15.013, y: 15.027 }
+  start = pose(pivot.x - radius, pivot.y, 0.0)
+  degrees = (1.0 / half_width).to_degrees()
+  var painter = square_job(30.0, Boom.even(2.0 * half_width, 4), start)
+  painter.move_to(turned(start, pivot, 0.26 * degrees), all_off)
+  grounds = painter.ground_ahead(LookAhead { length: 1.9 })
+  painter.move_to(turned(painter.pose, pivot, 1.9 * degrees), [true; 4])
+  expect grounds.sum(ground => ground.untreated) == painter.totals().once
+}
+
 test "a skip follows a straight course, even in reverse or sliding down a slope" {
   (east, north) = each((0.0, 1.0), (0.0, -1.0), (0.6, 0.8), (-0.8, -0.6))
   var painter = job_with_bands(pose(11.013 - east, 8.027 - north, 0.0))
