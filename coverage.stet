@@ -62,6 +62,11 @@ spec fn Painter.treatment_of(self, cell: Cell) -> Treatment? {
 }
 
 pub fn Painter.new(take field: Field, take boom: Boom, start: Pose) -> Painter fails Problem {
+  claim succeeds == (check_pose(old boom, (old field).grid, start) succeeds)
+  claim if succeeds {
+    identical(result.field, old field) and identical(result.boom, old boom)
+  }
+
   claim if succeeds {
     identical(result.pose, start) and every cell: Cell {
       result.treatment_of(cell)
@@ -124,6 +129,7 @@ fn Painter.sweep_to(self, pose: Pose) -> Sweep {
 
 // Puts the boom somewhere else and paints nothing, as after a gap in the stream of positions.
 pub fn Painter.jump_to(edit self, pose: Pose) fails Problem {
+  claim succeeds == (check_pose(@boom, @field.grid, pose) succeeds)
   claim if fails { identical(self, old self) } else { identical(@pose, pose) }
   claim identical(@treated, old @treated) and identical(@doubled, old @doubled)
   claim identical(@field, old @field) and identical(@boom, old @boom)
@@ -181,6 +187,9 @@ pub fn Painter.ground_ahead(self, look: LookAhead) -> List<GroundAhead> fails Pr
 
 fn Painter.sweep_ahead(self, look: LookAhead) -> Sweep {
   claim if succeeds { result.pieces >= 1 }
+
+  // With no skip, the ground ahead starts at the very corners where the last move's strips ended.
+  claim if succeeds and look.skip == 0.0 { result.starts_at(@boom, @field.grid, @pose) }
 
   if not (is_distance(look.length) and is_distance(look.skip)) { fail Problem.bad_look_ahead }
   (from, to, motion) = @course.stretch(@pose, look.skip, max(look.length, @field.grid.cell_size))

@@ -92,15 +92,18 @@ pub proof fn strips_share_their_seams(sweep: Sweep, piece: Int, section: Int) {
   claim is_beside(sweep.swept(piece, section), sweep.swept(piece, section + 1))
 }
 
+pub spec fn Sweep.starts_at(self, boom: Boom, grid: Grid, pose: Pose) -> Bool {
+  every joint in 0..boom.joints.size { boom.is_joint(grid, pose, joint, @corner(0, joint)) }
+}
+
 // Whether the sweep starts with the boom's joints at one pose, and ends with them at another.
 pub spec fn Sweep.leads(self, boom: Boom, grid: Grid, from: Pose, to: Pose) -> Bool {
-  @pieces >= 1 and every joint in 0..boom.joints.size {
-    boom.is_joint(grid, from, joint, @corner(0, joint))
-      and boom.is_joint(grid, to, joint, @corner(@pieces, joint))
+  @pieces >= 1 and @starts_at(boom, grid, from) and every joint in 0..boom.joints.size {
+    boom.is_joint(grid, to, joint, @corner(@pieces, joint))
   }
 }
 
-// A move's first strips start exactly where those of the move before it ended.
+// The first strips of a move or a look-ahead start exactly where those of the move before it ended.
 pub proof fn moves_share_their_seams(
   earlier: Sweep,
   later: Sweep,
@@ -108,9 +111,8 @@ pub proof fn moves_share_their_seams(
   grid: Grid,
   a: Pose,
   b: Pose,
-  c: Pose,
 ) {
-  require earlier.leads(boom, grid, a, b), later.leads(boom, grid, b, c)
+  require earlier.leads(boom, grid, a, b), later.starts_at(boom, grid, b)
 
   claim every section in 0..boom.sections() {
     follows(later.swept(0, section), earlier.swept(earlier.pieces - 1, section))
