@@ -29,7 +29,7 @@ fn main() {
 That prints `missed 200 m2` and `doubled 100 m2`. demo/main.stet drives a field with a pond and tight corners, and prints maps of it. Build it with `stet build demo/main.stet -o tmp/demo`.
 
 ## The calls
-Positions are metres east and north on a flat map, such as a UTM zone. A pose is the middle of the boom, not the antenna, with a heading in degrees clockwise from north. Sections are numbered from the driver's left.
+Positions are metres east and north on a flat map, such as a UTM zone. A pose is the middle of the boom, not the antenna, with a heading in degrees clockwise from the map's north. Sections are numbered from the driver's left. Poses are taken as they're given, so smooth them first: with a 36 m boom, half a degree of jitter in the heading looks like a turn, and switches sections off over fresh ground.
 
 | Call | What it does |
 |-|-|
@@ -45,14 +45,14 @@ Positions are metres east and north on a flat map, such as a UTM zone. A pose is
 | `treatment_at(point)` | Reads one cell, as for drawing a map. |
 | `tile_bytes()` | Says how much memory the tiles use. |
 
-A `LookAhead` covers `length` metres, starting `skip` metres ahead, along the curve that the boom's middle is following. Set `skip` to speed times the gate's delay, and `length` to at least the distance between positions. A section is off if over `treated_limit` percent of the field's ground there is treated, if over `outside_limit` percent of the ground is outside the field, or if all of it is. Both limits are 50 by default.
+A `LookAhead` covers `length` metres, starting `skip` metres ahead, along the curve that the boom's middle is following. Set `skip` to speed times the gate's delay, and `length` to at least the distance between positions. With a skip, the answer is for the gates, and `move_to` needs the sections that were really spreading. A section is off if over `treated_limit` percent of the field's ground there is treated, if over `outside_limit` percent of the ground is outside the field, or if all of it is. Both limits are 50 by default.
 
-Bad input fails with a `Problem`, and changes nothing. There are two exceptions. A limit is a `Percent`, so one outside 0 to 100 panics where you build the `LookAhead`: check a number from outside with `Percent.of(n)`. And nothing but memory limits the number of corners.
+Bad input fails with a `Problem`, and changes nothing. There's one exception: a limit is a `Percent`, so one outside 0 to 100 panics where you build the `LookAhead`. Check a number from outside with `Percent.of(n)`.
 
 So that the arithmetic is exact, a field can be 524,288 cells across (52 km at 10 cm), and the boom and the ground ahead have to stay within twice that of its south-west corner.
 
 ## Speed
-Cells are bits in tiles of 64 by 64, and a tile has memory of its own only while it's partly set. bench/main.stet spreads 1,000 hectares, a billion cells, with a 36 m boom of 12 sections. On one core of a Xeon server, a look-ahead and a move together take 4 to 7 microseconds, the tiles take under 40 MB, and listing the patches takes under 0.1 s. The largest field allowed takes about 20 s to lay out, 30 s to list and 500 MB.
+Cells are bits in tiles of 64 by 64, and a tile has memory of its own only while it's partly set. bench/main.stet spreads 1,000 hectares, a billion cells, with a 36 m boom of 12 sections. On one core of a Xeon server, a look-ahead and a move together take 4 to 7 microseconds, the tiles take under 40 MB, and listing the patches takes under 0.1 s. The largest field allowed takes about 20 s to lay out, 30 s to list and 500 MB. Laying out a field also takes up to 5 kB for each corner, and only memory limits the number of corners or of partly set tiles.
 
 ## What's proved
 The proofs start from the field's cells, and from the corners of the strips once they've been rounded to 1024ths of a cell. A strip covers a cell if the cell's centre is inside it by the even-odd rule. They're about calls that return.
@@ -60,25 +60,27 @@ The proofs start from the field's cells, and from the corners of the strips once
 **Seams** (raster/seams.stet, machine/boom.stet)
 - A strip shares the exact corners of each side with the strip beyond that side, within a move and from one move to the next.
 - No gap: each cell inside the outline of two strips that share a side is in exactly one of them, even if its centre is on the seam.
-- No false overlap: two strips that lie on opposite sides of a line, such as their seam, have no cell in common. Strips that fold back over a seam, as in a tight turn, can overlap, since that ground really is passed twice.
+- No false overlap: two strips that lie on opposite sides of a line, such as their seam, have no cell in common. That says nothing of strips that are twisted or fold back, as in a tight turn, which are only tested.
 
 **Painting** (coverage.stet, down to the edges' crossings and the tiles' bits)
 - A new job has nothing treated. A move treats each cell of the field once more for each strip that covers it, of the sections that are on, and changes no other cell. Twice and more aren't told apart.
-- A `move_to` or `jump_to` that's refused changes nothing, and `jump_to` paints nothing. A move with the wrong number of sections is refused. Which poses are refused is only tested.
+- A `move_to` or `jump_to` that's refused changes nothing, and `jump_to` paints nothing. A move with the wrong number of sections is refused. `Painter.new`, `move_to` and `jump_to` all put a pose to the same check, but which poses pass it is only tested.
+- A boom has as many sections as were asked for, from 1 to 1,024.
 
 **Totals**
 - Treated cells lie within the field, and doubled ones within the treated.
 - Each total is the number of cells that the map shows that way, so none is negative, and the three add up to the field's. `treatment_at` reads that same map. Finding the cell under its point is only tested.
 
 **Switching**
-- `ground_ahead` gives the exact numbers of untreated, treated and outside cells in each section's strips ahead. If they cover no cell, it counts one that stands for them. Where those strips lie, and which cell that is, are only tested.
+- `ground_ahead` adds up the exact numbers of untreated, treated and outside cells in each of a section's strips ahead, so a cell that's in two of them counts twice. If they cover no cell, it counts one that stands for them.
+- With no skip, those strips start at the very corners where the last move ended. Where they go from there, and which cell stands for them, are only tested.
 - `sections_wanted` has a section on exactly when, by those counts, neither limit is exceeded and some of the ground is in the field.
 - So it's on if all of those cells, and the one that would stand for them, are untreated cells of the field. It's off if none of them is, unless `treated_limit` is 100.
 
 ## What's only tested
-- All that's done in floats: where the joints are at a pose, the arc between two poses, and areas in square metres. Each cell is treated as often as a section passes over it, by a separate model of random drives with tight turns and reversing. Straight runs at any heading and closed circles leave no gap and no overlap.
+- All that's done in floats: where the joints are at a pose, the arc between two poses, and areas in square metres. Each cell is treated as often as a section passes over it, by a separate model of random drives with tight turns and reversing. Straight runs at any heading and closed circles leave no gap and no overlap. Nor do twisted strips, except that rounding can double a cell where the boom moves under a 1024th of a cell between poses.
 - The course, and NOTES.md's rules about it. In a steady turn, a slide or reverse, the ground ahead is the ground that's painted next, with or without a skip.
-- A boundary and its holes fill the same cells as a plain winding test.
+- A boundary and its holes fill the same cells as a plain winding test, and a tangled one keeps within its memory.
 - Patches are those that a flood fill finds, they add up to the totals, and they're listed in order and left out by area as described.
 - That no input stops the program, by generated calls with NaNs, infinities and extreme sizes. Indexes and overflow that aren't proved safe are checked at run time.
 - test/widest_field.sh runs the optimized package on a field that spans the whole size allowed. slow/largest_field.stet fills that whole square, and is run by hand.

@@ -139,7 +139,7 @@ pub fn Painter.jump_to(edit self, pose: Pose) fails Problem {
   @pose = pose
 }
 
-// Says which sections should be on for the next move.
+// Says which sections should be on over the ground ahead.
 pub fn Painter.sections_wanted(self, look: LookAhead) -> List<Bool> fails Problem {
   // There's an answer for each section, from that section's own ground and the caller's limits.
   claim succeeds == (@ground_ahead(look) succeeds)

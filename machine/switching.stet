@@ -4,9 +4,9 @@ pub type Percent = Int where 0 <= it <= 100
 
 // Which ground to look at, and how much of it may be treated or outside the field.
 //
-// The ground starts `skip` metres ahead of the boom and goes on for `length` metres, or for one
-// cell if that's more. Set `skip` to the distance that the machine covers while a section's gate
-// opens or shuts, and `length` to at least the distance between two positions.
+// The ground starts `skip` metres ahead of the boom's middle and goes on for `length` metres, or
+// for one cell if that's more. Set `skip` to the distance that the machine covers while a section's
+// gate opens or shuts, and `length` to at least the distance between two positions.
 pub data LookAhead {
   length: F64,
   skip: F64 = 0.0,
