@@ -63,7 +63,8 @@ test "a skip follows the turn, going forward or back" {
 }
 
 test "in any turn that can be steered, skip and length are metres that the machine travels" {
-  var rng = random.new(each(0..60))
+  var rng = random.new(each(0..70))
+  section = each(0..4)
   boom = Boom.even(2.0 + 38.0 * rng.float(), 4)
   field = Field.new(rectangle(-50.0, -50.0, 50.0, 50.0))
 
@@ -75,12 +76,15 @@ test "in any turn that can be steered, skip and length are metres that the machi
   // It treats a stretch of the turn, and then sees all of that ground ahead and no other.
   look = LookAhead { length: 0.5 + rng.float(), skip: 4.0 * rng.float() }
   var painter = Painter.new(field, boom, turned(start, pivot, look.skip * degrees))
-  painter.move_to(turned(start, pivot, (look.skip + look.length) * degrees), [true; 4])
+  end = turned(start, pivot, (look.skip + look.length) * degrees)
+  painter.move_to(end, List.filled_by(4, at => at == section))
   painter.jump_to(turned(start, pivot, -0.3 * degrees))
   painter.move_to(start, all_off)
-  grounds = painter.ground_ahead(look)
-  expect grounds.sum(ground => ground.treated) >= painter.totals().once + painter.totals().repeated
-  expect grounds.sum(ground => ground.untreated) == 0
+  ground = painter.ground_ahead(look)[section]
+  passes = painter.totals().once + 2 * painter.totals().repeated
+
+  // A section that slides sideways may cover no cell, and then one stands for its strip.
+  expect ground == GroundAhead { treated: passes, untreated: Int(passes == 0) }
 }
 
 test "on the spot, a turn is noticed and measured at the ends of the boom" {
