@@ -9,6 +9,22 @@ pub fn square_job(side: F64, take boom: Boom, start: Pose) -> Painter {
   Painter.new(Field.new(rectangle(0.0, 0.0, side, side)), boom, start)
 }
 
+// A 36 m boom of 12 sections, facing north near the south end of a field that's 100 m by 200 m.
+pub fn wide_job() -> Painter {
+  field = Field.new(rectangle(0.0, 0.0, 100.0, 200.0))
+  Painter.new(field, Boom.even(36.0, 12), pose(50.0, 10.0, 0.0))
+}
+
+// The same, once it has spread 30 m and got to (50, 40).
+pub fn wide_job_after_a_leg() -> Painter {
+  var painter = wide_job()
+  for at in 1..=100 {
+    painter.move_to(pose(50.0, 10.0 + 0.3 * F64(at), 0.0), [true; 12])
+  }
+
+  painter
+}
+
 pub fn ahead_of(from: Pose, metres: F64) -> Pose {
   angle = from.heading.to_radians()
   pose(from.x + metres * angle.sin(), from.y + metres * angle.cos(), from.heading)
