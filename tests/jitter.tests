@@ -1,6 +1,8 @@
 // A receiver's noise mustn't switch sections off over fresh ground.
-import coverage { LookAhead }
-import ./driving { pose, wide_job, wide_job_after_a_leg }
+import coverage { Boom, Field, LookAhead, Painter }
+import random
+import ../ground/shapes { rectangle }
+import ./driving { ahead_of, pose, wide_job, wide_job_after_a_leg }
 
 const all_on = [true; 12]
 const near = LookAhead { length: 1.0, skip: 1.0 }
@@ -29,5 +31,48 @@ test "standing with a degree of jitter switches no section off" {
   for at in 0..1000 {
     painter.move_to(pose(50.0, 40.0, by_turns(at, 1.0)), [false; 12])
     expect painter.sections_wanted(near) == all_on
+  }
+}
+
+// The degrees of jitter that a 36 m boom stands, as in README.md.
+table Limit   | length: F64 | skip: F64 | jitter: F64 | in_first_2_m: F64 {
+  half_metre  | 0.5         | 0.0       | 0.25        | 0.15
+  one_metre   | 1.0         | 0.0       | 0.5         | 0.2
+  two_metres  | 2.0         | 0.0       | 1.0         | 0.3
+  with_a_skip | 1.0         | 1.0       | 1.3         | 0.3
+}
+
+// The heading's next error, as a share of the limit. It's mostly at the limit, where it does most
+// harm, and `odds` is how seldom it changes.
+fn next_error(edit rng: random.Rng, error: F64, odds: Int) -> F64 {
+  if rng.below(odds) > 0 { return error }
+  if rng.below(8) == 0 { 2.0 * rng.float() - 1.0 } else { (1.0).copysign(-error) }
+}
+
+test "no jitter within README.md's limits switches a section off on a straight pass" (seed: u32) {
+  limit = each(Limit.all)
+  look = LookAhead { length: limit.length, skip: limit.skip }
+  var rng = random.new(Int(seed))
+  boom = Boom.even(36.0, if rng.below(4) == 0 { 72 } else { 12 })
+
+  // Along a row of cells, rounding is at its worst.
+  heading = if rng.below(2) == 0 { 90.0 * F64(rng.below(4)) } else { 360.0 * rng.float() }
+  start = pose(rng.float(), rng.float(), heading)
+  (step, odds) = (0.02 + (limit.length - 0.02) * rng.float().powi(3), 1 + rng.below(3).pow(2))
+  direction = if rng.below(4) == 0 { -1.0 } else { 1.0 }
+
+  var error = 1.0, metres = 0.0
+  first = pose(start.x, start.y, heading + limit.in_first_2_m)
+  var painter = Painter.new(Field.new(rectangle(-30.0, -30.0, 30.0, 30.0)), boom, first)
+  while metres < 6.0 {
+    // It stands still for some poses.
+    if rng.below(4) > 0 { metres += step }
+    error = next_error(edit rng, error, odds)
+    degrees = error * if metres <= 2.0 { limit.in_first_2_m } else { limit.jitter }
+    middle = ahead_of(start, direction * metres)
+    painter.move_to(pose(middle.x, middle.y, heading + degrees), List.filled(boom.sections(), true))
+
+    // Reversing takes a moment to notice.
+    if direction > 0.0 or metres >= 0.5 { expect not painter.sections_wanted(look).has(false) }
   }
 }
