@@ -1,7 +1,7 @@
 # Notes
 
 ## Open questions about the spec
-None.
+- **Should the first 2 m stand as much jitter as the rest?** After the start, a jump or a change of direction, the course is measured over as little as 25 cm, so a 36 m boom stands only 0.3 degrees there, even with a skip. The alternative is to believe no turn until there are 2 m to measure, which would look straight ahead when backing round a corner.
 
 ## Rules that must always hold
 1. Consecutive strips, and the strips of neighbouring sections, meet with no gap and no false overlap, beyond the rounding that's described below.
@@ -10,6 +10,10 @@ None.
 4. Untreated, once-treated and repeatedly treated cells always add up to the field's total, and each count agrees with the map.
 5. Every missed or doubled cell is reported in exactly one patch.
 6. Bad input fails with a `Problem`, and a call that's refused changes nothing. The exception is a `Percent` out of range, which panics where the caller makes it.
+7. On a straight pass over fresh ground, jitter within the limit that README.md gives switches no section off.
+8. After 3 m of steady motion, whatever came before it, the ground ahead is the ground that's painted next if that motion goes on. For a turn on the spot, the 3 m are at the ends.
+9. The map depends only on the poses and the sections that were on, and not on the course.
+10. Driving or standing for hours makes the course take no more memory, and no more time for each pose.
 
 ## Other rules
 - A section is also off when more than a chosen share of the ground ahead is outside the field, and always when all of it is. The treated share is a share of the field's ground alone.
@@ -19,11 +23,14 @@ None.
 - Corners are rounded to 1024ths of a cell, so a part of the boom that moves less than that between poses can seem to step back, and double a stray cell at the pivot of a very slow turn. That's acceptable while README.md says so.
 - A turn of 180 degrees between two poses, give or take a millionth, is taken to be clockwise.
 - An arc is painted to within a sixteenth of a cell.
-- The course is measured again each time that the boom's middle has moved 25 cm, or its ends have swung that far, so smaller noise while standing doesn't change it. After a change of direction it can lag by up to 50 cm. It's straight ahead at the start, and after `jump_to`.
+- The course, turn included, is the steady motion from an earlier pose to a recent one. The earlier pose is far enough back that the boom's middle has moved 2 m since, in a straight line, or its ends have swung 2 m. Swings to and fro cancel. For those 2 m, a boom that's narrower than 2 m swings as if it were that wide.
+- It's measured again each time that the middle has moved 25 cm, or the ends have swung that far, so smaller noise while standing doesn't change it.
+- It's straight ahead at the start, and after `jump_to`. What came before those, or before a change between forward and reverse, doesn't count. Until there are 2 m to measure, it's measured over what there is, once that's 25 cm.
+- The machine has changed between forward and reverse once the boom's middle has come back 25 cm, so that's noticed within 50 cm, in a turn too. A slide or a turn on the spot that goes back the other way is no such change, and takes up to 3 m to notice.
 - A machine that's reversing looks behind it. The caller doesn't give the direction.
 - Look-ahead distances are those that the boom's middle travels. On a radius of under 2 m the machine is turning on the spot, and they're measured as if the radius were half the boom's width, if that's more. A look-ahead goes round a circle once at most.
 - If a section's strip ahead has no cell's centre in it, the cell under the middle of its far end stands for it.
-- Every move is painted as it's given. Noise while standing with sections on shows as a doubled line, and so would a false jump of the position.
+- Every move is painted as it's given, with no smoothing. Noise while standing with sections on shows as a doubled line, and so would a false jump of the position.
 - Where a boundary crosses or overlaps itself, all the ground that it winds around is in the field.
 - A `min_area` that's NaN is refused, and a negative one leaves no patch out.
 - Patches of equal size are listed from south to north, and then from west to east.

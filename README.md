@@ -10,7 +10,7 @@ fn main() {
   corners = [(0.0, 0.0), (40.0, 0.0), (40.0, 100.0), (0.0, 100.0)]
   field = Field.new(corners.map(((x, y)) => Point { x, y }), cell_size: 0.1)
   var painter = Painter.new(field, Boom.even(24.0, 8), Pose { x: 12.0, y: 0.0, heading: 0.0 })
-  look = LookAhead { length: 0.5, treated_limit: 50 }
+  look = LookAhead { length: 1.0, treated_limit: 50 }
 
   // Two passes north, whose booms overlap by 10 m.
   for x in [12.0, 26.0] {
@@ -29,7 +29,7 @@ fn main() {
 That prints `missed 200 m2` and `doubled 100 m2`. demo/main.stet drives a field with a pond and tight corners, and prints maps of it. Build it with `stet build demo/main.stet -o tmp/demo`.
 
 ## The calls
-Positions are metres east and north on a flat map, such as a UTM zone. A pose is the middle of the boom, not the antenna, with a heading in degrees clockwise from the map's north. Sections are numbered from the driver's left. Poses are taken as they're given, so smooth them first: with a 36 m boom, half a degree of jitter in the heading looks like a turn, and switches sections off over fresh ground.
+Positions are metres east and north on a flat map, such as a UTM zone. A pose is the middle of the boom, not the antenna, with a heading in degrees clockwise from the map's north. Sections are numbered from the driver's left. Poses are painted as they're given, with no smoothing.
 
 | Call | What it does |
 |-|-|
@@ -45,11 +45,25 @@ Positions are metres east and north on a flat map, such as a UTM zone. A pose is
 | `treatment_at(point)` | Reads one cell, as for drawing a map. |
 | `tile_bytes()` | Says how much memory the tiles use. |
 
-A `LookAhead` covers `length` metres, starting `skip` metres ahead, along the curve that the boom's middle is following. Set `skip` to speed times the gate's delay, and `length` to at least the distance between positions. With a skip, the answer is for the gates, and `move_to` needs the sections that were really spreading. A section is off if over `treated_limit` percent of the field's ground there is treated, if over `outside_limit` percent of the ground is outside the field, or if all of it is. Both limits are 50 by default.
+A `LookAhead` covers `length` metres, starting `skip` metres ahead, along the curve that the boom's middle is following. Set `skip` to speed times the gate's delay, and `length` to at least the distance between positions, and to at least what the heading's jitter needs (see below). With a skip, the answer is for the gates, and `move_to` needs the sections that were really spreading. A section is off if over `treated_limit` percent of the field's ground there is treated, if over `outside_limit` percent of the ground is outside the field, or if all of it is. Both limits are 50 by default.
 
 Bad input fails with a `Problem`, and changes nothing. There's one exception: a limit is a `Percent`, so one outside 0 to 100 panics where you build the `LookAhead`. Check a number from outside with `Percent.of(n)`.
 
 So that the arithmetic is exact, a field can be 524,288 cells across (52 km at 10 cm), and the boom and the ground ahead have to stay within twice that of its south-west corner.
+
+## Jitter in the heading
+The curve ahead is measured over the last 2 m, so that jitter doesn't read as a turn. The price is that it takes up to 3 m to catch up when a turn starts or ends. A change between forward and reverse is noticed within 50 cm.
+
+Enough jitter still switches sections off, since an end of the boom swings back over its own trail and the look-ahead has to reach beyond that. **With a 36 m boom, half a degree needs a `length` of 1 m, however close together the poses are.** On a straight pass over fresh ground, no section of that boom switches off while the heading stays within this much either side of the true one:
+
+| `length` | `skip` | Jitter | Jitter in the first 2 m |
+|-|-|-|-|
+| 0.5 m | 0 | 0.25 degrees | 0.15 degrees |
+| 1 m | 0 | 0.5 degrees | 0.2 degrees |
+| 2 m | 0 | 1 degree | 0.3 degrees |
+| 1 m | 1 m | 1.3 degrees | 0.3 degrees |
+
+The last column is for the first 2 m after the start, a jump or a change of direction, where there's less to measure over. These were measured with true positions, from standing still to a `length` apart, with 10 cm cells, 12 and 72 sections and both limits at 50, and then rounded down. With more jitter than that, smooth the headings first.
 
 ## Speed
 Cells are bits in tiles of 64 by 64, and a tile has memory of its own only while it's partly set. bench/main.stet spreads 1,000 hectares, a billion cells, with a 36 m boom of 12 sections. On one core of a Xeon server, a look-ahead and a move together take 4 to 7 microseconds, the tiles take under 40 MB, and listing the patches takes under 0.1 s. The largest field allowed takes about 20 s to lay out, 30 s to list and 500 MB. Laying out a field also takes up to 5 kB for each corner, and only memory limits the number of corners or of partly set tiles.

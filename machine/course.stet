@@ -1,30 +1,59 @@
 // Predicts where the boom is going from where it has just been.
 import math { tau }
 import ./motion { Motion, Pose }
+import ./trail { Mark, Trail }
 
-// A course is measured over at least this many metres. Over less, the noise in the positions of a
-// machine that's creeping or standing would point it in a new direction each time.
-const baseline = 0.25
+// The course is measured again after this many metres, and never over less. Noise in the positions
+// of a machine that's creeping or standing would point it in a new direction each time.
+const least_move = 0.25
 
 // No tractor steers on a radius of under this many metres, so a tighter turn is one on the spot.
 const tightest_steering = 2.0
 
-// `per_metre` is the last motion that was measured, and the next is measured from `anchor`.
-pub type Course { anchor: Pose, per_metre: Motion }
+// Rounding can make a slide or a turn on the spot seem to go back, but not by this many metres.
+const rounding = 0.000_001
+
+// `per_metre` is the last motion that was measured, which ended at `measured`.
+pub type Course { latest: Mark, trail: Trail, gear: Gear, measured: Mark, per_metre: Motion }
 
 pub fn Course.straight_from(pose: Pose) -> Course {
-  Course { anchor: pose, per_metre: Motion { forward: 1.0, rightward: 0.0, turn: 0.0 } }
+  start = Mark.first(pose)
+  Course {
+    latest: start,
+    trail: Trail.new(start),
+    gear: Gear { is_forward: true, furthest: start },
+    measured: start,
+    per_metre: Motion { forward: 1.0, rightward: 0.0, turn: 0.0 },
+  }
 }
 
 pub fn Course.follow(edit self, pose: Pose, boom_width: F64) {
-  moved = Motion.between(@anchor, pose)
-  at_middle = moved.forward.hypot(moved.rightward)
-  furthest = max(at_middle, moved.turn.abs() * boom_width / 2.0)
-  if furthest >= baseline {
-    // The middle of a boom that turns on the spot goes nowhere, so then its ends are measured.
-    metres = if at_middle < moved.turn.abs() * tightest_steering { furthest } else { at_middle }
-    self = Course { anchor: pose, per_metre: moved.scaled(1.0 / metres) }
+  half_width = boom_width / 2.0
+  moved = Motion.between(@latest.pose, pose)
+  @latest = @latest.next(pose, moved.turn)
+  @trail.add(@latest, half_width)
+  if @gear.follow(@latest, moved.forward) is some(turning_point) {
+    @trail.restart_at(turning_point)
+    @measured = turning_point
   }
+
+  if @latest.metres_from(@measured, half_width) >= least_move { @measure(half_width) }
+}
+
+fn Course.measure(edit self, half_width: F64) {
+  earlier = @trail.far_behind(@latest, half_width) else {
+    if @latest.metres_from(@trail.start, half_width) < least_move { return }
+    @trail.start
+  }
+
+  moved = @latest.motion_from(earlier)
+  at_middle = moved.forward.hypot(moved.rightward)
+  furthest = max(at_middle, moved.turn.abs() * half_width)
+
+  // The middle of a boom that turns on the spot goes nowhere, so then its ends are measured.
+  metres = if at_middle < moved.turn.abs() * tightest_steering { furthest } else { at_middle }
+  @per_metre = moved.scaled(1.0 / metres)
+  @measured = @latest
 }
 
 // Holds the course from `pose` for `skip` metres and then `length` more. Returns the two ends of
@@ -37,4 +66,23 @@ pub fn Course.stretch(self, pose: Pose, skip: F64, length: F64) -> (Pose, Pose, 
   // A second time round a circle would only count the same ground again.
   motion = @per_metre.scaled(min(length, tau / @per_metre.turn.abs()))
   (from, from.after(motion), motion)
+}
+
+// Which way the boom's middle is going, the furthest that it has got that way, and how many metres
+// it has come back since.
+type Gear { is_forward: Bool, furthest: Mark, come_back: F64 = 0.0 }
+
+// Takes a move to `mark`. If that shows a change between forward and reverse, returns where it was.
+fn Gear.follow(edit self, mark: Mark, forward: F64) -> Mark? {
+  onward = if @is_forward { forward } else { -forward }
+
+  // Noise while standing could add up over the hours, but it gets the boom nowhere.
+  at_most = mark.middle_from(@furthest) + rounding
+  @come_back = min(max(@come_back - onward, 0.0), at_most)
+  if @come_back <= rounding { @furthest = mark }
+  if @come_back < least_move { return none }
+
+  turning_point = @furthest
+  self = Gear { is_forward: not @is_forward, furthest: mark }
+  turning_point
 }

@@ -31,7 +31,11 @@ fn turn_between(from: F64, to: F64) -> F64 {
 }
 
 pub fn Motion.between(from: Pose, to: Pose) -> Motion {
-  turn = turn_between(from.heading, to.heading).to_radians()
+  Motion.turning(from, to, turn_between(from.heading, to.heading).to_radians())
+}
+
+// The same for a `turn` that's known, which may be the long way round but not a whole circle.
+pub fn Motion.turning(from: Pose, to: Pose, turn: F64) -> Motion {
   halfway = from.angle() + turn / 2.0
   (sin, cos) = (halfway.sin(), halfway.cos())
   east = (to.x - from.x) / chord_per_arc(turn)
