@@ -133,6 +133,24 @@ test "after a change of direction, the course lags by no more than 50 cm" {
   expect is_looking_back(painter)
 }
 
+test "it's measured as soon as there are 25 cm since the turning point" {
+  var painter = job_treated_behind()
+  turning_point = 10.0 + F64(each(0..16)) / 64.0
+  painter.move_to(pose(10.0, turning_point, 0.0), all_off)
+  painter.move_to(pose(10.0, turning_point - 0.25, 0.0), all_off)
+  expect is_looking_back(painter)
+}
+
+test "a swing that comes back to the start leaves nothing to measure, so the course stays" {
+  start = pose(10.0, 10.0, 0.0)
+  var painter = job_with_bands(start), swinging = job_with_bands(pose(10.0, 10.0, -5.0))
+  painter.move_to(pose(10.0, 10.0, 5.0), all_off)
+  painter.move_to(start, all_off)
+  swinging.move_to(start, all_off)
+  look = LookAhead { length: 1.9 }
+  expect painter.ground_ahead(look) == swinging.ground_ahead(look)
+}
+
 test "a jump sets the course straight ahead, and it's measured from there" {
   var painter = job_treated_behind()
   painter.move_to(pose(10.0, 15.0, 0.0), all_off)
