@@ -93,7 +93,8 @@ The proofs start from the field's cells, and from the corners of the strips once
 
 ## What's only tested
 - All that's done in floats: where the joints are at a pose, the arc between two poses, and areas in square metres. Each cell is treated as often as a section passes over it, by a separate model of random drives with tight turns and reversing. Straight runs at any heading and closed circles leave no gap and no overlap. Nor do twisted strips, except that rounding can double a cell where the boom moves under a 1024th of a cell between poses.
-- The course, and NOTES.md's rules about it. In a steady turn, a slide or reverse, the ground ahead is the ground that's painted next, with or without a skip.
+- The course, and NOTES.md's rules about it. After a random route and then 3 m of any steady motion, or 50 cm the other way, the ground ahead is the ground that's painted next, with or without a skip. An hour of noisy poses leaves the course's memory small.
+- The limits on jitter, by random straight passes with jitter up to each limit in the table.
 - A boundary and its holes fill the same cells as a plain winding test, and a tangled one keeps within its memory.
 - Patches are those that a flood fill finds, they add up to the totals, and they're listed in order and left out by area as described.
 - That no input stops the program, by generated calls with NaNs, infinities and extreme sizes. Indexes and overflow that aren't proved safe are checked at run time.
