@@ -63,7 +63,7 @@ Enough jitter still switches sections off, since an end of the boom swings back 
 | 2 m | 0 | 1 degree | 0.3 degrees |
 | 1 m | 1 m | 1.3 degrees | 0.3 degrees |
 
-The last column is for the first 2 m after the start, a jump or a change of direction, where there's less to measure over. These were measured with true positions, from standing still to a `length` apart, with 10 cm cells, 12 and 72 sections and both limits at 50, and then rounded down. With more jitter than that, smooth the headings first.
+The last column is for the first 2 m after the start, a jump or a change of direction, where there's less to measure over. Neither covers the 3 m after a turn or the 50 cm after a change of direction, while the course is still catching up. These were measured with true positions, from standing still to a `length` apart, with 10 cm cells, 12 and 72 sections and both limits at 50, and then rounded down. With more jitter than that, smooth the headings first.
 
 ## Speed
 Cells are bits in tiles of 64 by 64, and a tile has memory of its own only while it's partly set. bench/main.stet spreads 1,000 hectares, a billion cells, with a 36 m boom of 12 sections. On one core of a Xeon server, a look-ahead and a move together take 4 to 7 microseconds, the tiles take under 40 MB, and listing the patches takes under 0.1 s. The largest field allowed takes about 20 s to lay out, 30 s to list and 500 MB. Laying out a field also takes up to 5 kB for each corner, and only memory limits the number of corners or of partly set tiles.
