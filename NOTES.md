@@ -1,7 +1,7 @@
 # Notes
 
 ## Open questions about the spec
-- **Should the first 2 m stand as much jitter as the rest?** After the start, a jump or a change of direction, the course is measured over as little as 25 cm, so a 36 m boom stands only 0.3 degrees there, even with a skip. The alternative is to believe no turn until there are 2 m to measure, which would look straight ahead when backing round a corner.
+- **May timed driving begin again at an earlier time?** It may, since each beginning starts a new clock. One false time far in the future is accepted as a jump, and then every true time is refused, even the master switch's, so beginning again is the way out.
 
 ## Rules that must always hold
 1. Consecutive strips, and the strips of neighbouring sections, meet with no gap and no false overlap, beyond the rounding that's described below.
@@ -9,11 +9,13 @@
 3. A section switches off when the treated share of the ground ahead exceeds the chosen limit. It stays on over fresh ground inside the field.
 4. Untreated, once-treated and repeatedly treated cells always add up to the field's total, and each count agrees with the map.
 5. Every missed or doubled cell is reported in exactly one patch.
-6. Bad input fails with a `Problem`, and a call that's refused changes nothing. The exception is a `Percent` out of range, which panics where the caller makes it.
+6. Bad input fails with a `Problem`, and a call that's refused changes nothing, including the commands that are still taking effect. The exception is a `Percent` out of range, which panics where the caller makes it.
 7. On a straight pass over fresh ground, jitter within the limit that README.md gives switches no section off.
 8. After 3 m of steady motion, whatever came before it, the ground ahead is the ground that's painted next if that motion goes on. For a turn on the spot, the 3 m are at the ends.
 9. The map depends only on the poses and the sections that were on, and not on the course.
-10. Driving or standing for hours makes the course take no more memory, and no more time for each pose.
+10. Driving or standing for hours, timed or not, takes no more memory beyond the map, and no more time for each pose.
+11. In timed driving, the map shows exactly the ground that each section swept while it was really spreading, with no gap or false overlap where a gate changes during a move.
+12. With the master switch off, or the machine standing, no section is commanded on.
 
 ## Other rules
 - A section is also off when more than a chosen share of the ground ahead is outside the field, and always when all of it is. The treated share is a share of the field's ground alone.
@@ -34,3 +36,12 @@
 - Where a boundary crosses or overlaps itself, all the ground that it winds around is in the field.
 - A `min_area` that's NaN is refused, and a negative one leaves no patch out.
 - Patches of equal size are listed from south to north, and then from west to east.
+
+## Other rules of timed driving
+- It begins as a jump does, with every gate shut and the master switch off. A `move_to` or `jump_to` that's accepted ends it, and what the gates had still to spread isn't painted.
+- A section commanded on at a and off at b spreads from a plus the opening delay until b plus the shutting delay, if that leaves any time, even where a and b are the same. Spells that overlap join.
+- Each command is early by its own delay. At a steady speed on a straight run, spreading starts and stops within one move of where an instant gate's would.
+- Where a stretch is too short for the delays, a section spreads as little as it can outside the field, then misses as little as it can, and then doubles as little as it can.
+- Speed is that of the boom's middle, in a straight line, over the last second or what there is of it. Under 0.25 m/s the machine is standing, as it is in a turn on the spot about its middle.
+- A pose more than the longest gap after the last is a jump, which paints nothing and repeats the last commands. Any other is a false fix if it's beyond the top speed's reach.
+- A time that isn't finite or is earlier than the last accepted one is refused, and so is a pose at the last pose's time. A pose and the master switch may share a time.
