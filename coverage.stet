@@ -7,10 +7,12 @@
 pub module
 
 import ./field as fields
-import ./ground/grid
+import ./ground/grid as grids { Grid }
 import ./ground/problem
 import ./machine/boom as booms { Sweep, check_pose }
 import ./machine/course { Course }
+import ./machine/drive as drives { Drive, Leg }
+import ./machine/fix { Fix }
 import ./machine/motion { Motion }
 import ./machine/painting { are_nested, paint, passes_over, times, times_after }
 import ./machine/survey { is_survey_of, sees_no, sees_only, survey }
@@ -24,9 +26,10 @@ pub type Field = fields.Field
 pub type GroundAhead = switching.GroundAhead
 pub type LookAhead = switching.LookAhead
 pub type Percent = switching.Percent
-pub type Point = grid.Point
+pub type Point = grids.Point
 pub type Pose = motion.Pose
 pub type Problem = problem.Problem
+pub type Timing = drives.Timing
 
 // How often a cell of the field has been treated.
 pub type Treatment = untreated | once | repeated
@@ -39,13 +42,14 @@ pub data Totals { field: Int, untreated: Int, once: Int, repeated: Int }
 // box needn't be.
 pub data Patch { cells: Int, area: F64, south_west: Point, north_east: Point, inside: Point }
 
-// One machine's work on one field.
+// One machine's work on one field. It has a `drive` only during timed driving.
 pub type Painter {
   field: Field,
   boom: Boom,
   treated: Bitmap,
   doubled: Bitmap,
   course: Course,
+  drive: Drive?,
   pub readonly pose: Pose,
 }
   // The treated cells lie within the field, and the doubled ones within those.
@@ -81,11 +85,13 @@ pub fn Painter.new(take field: Field, take boom: Boom, start: Pose) -> Painter f
     treated: Bitmap.new(),
     doubled: Bitmap.new(),
     course: Course.straight_from(start),
+    drive: none,
     pose: start,
   }
 }
 
-// Moves the boom, and paints the strip of each section that was on during the move.
+// Moves the boom, and paints the strip of each section that was on during the move. Like `jump_to`,
+// it ends any timed driving.
 pub fn Painter.move_to(edit self, pose: Pose, sections_on: [Bool]) fails Problem {
   claim if fails { identical(self, old self) } else { identical(@pose, pose) }
   claim if sections_on.size != @boom.sections() { fails :wrong_section_count }
@@ -118,13 +124,20 @@ pub fn Painter.move_to(edit self, pose: Pose, sections_on: [Bool]) fails Problem
   }
 
   @course.follow(pose, @boom.width)
+  @drive = none
   @pose = pose
 }
 
 fn Painter.sweep_to(self, pose: Pose) -> Sweep {
   claim if succeeds { result.leads(@boom, @field.grid, @pose, pose) }
 
-  Sweep.new(@boom, @field.grid, @pose, pose, Motion.between(@pose, pose))
+  sweep_between(@pose, pose, @boom, @field.grid)
+}
+
+fn sweep_between(from: Pose, to: Pose, boom: Boom, grid: Grid) -> Sweep {
+  claim if succeeds { result.leads(boom, grid, from, to) }
+
+  Sweep.new(boom, grid, from, to, Motion.between(from, to))
 }
 
 // Puts the boom somewhere else and paints nothing, as after a gap in the stream of positions.
@@ -136,7 +149,62 @@ pub fn Painter.jump_to(edit self, pose: Pose) fails Problem {
 
   check_pose(@boom, @field.grid, pose)
   @course = Course.straight_from(pose)
+  @drive = none
   @pose = pose
+}
+
+// Jumps to `pose` and begins timed driving there, with every gate shut and the master switch off.
+// Times are in seconds, from any origin.
+pub fn Painter.begin_timed(edit self, pose: Pose, time: F64, timing: Timing) fails Problem {
+  drive = Drive.new(timing, @boom.sections(), Fix { pose, time })
+  check_pose(@boom, @field.grid, pose)
+
+  // A length that `sections_wanted` would refuse here is a bad setting.
+  _ = sweep_along(Course.straight_from(pose), pose, drive.look(0.0), @boom, @field.grid)
+  @jump_to(pose)
+  @drive = drive
+}
+
+// Off commands every section off at `time`, and keeps them off. On lets the next pose command them.
+pub fn Painter.set_master(edit self, is_on: Bool, time: F64) fails Problem {
+  edit drive = @drive else fail Problem.not_timed
+  drive.set_master(is_on, time)
+}
+
+// Moves the boom, paints what each section swept while it was really spreading, and returns the
+// commands to give the gates at `time`.
+pub fn Painter.drive_to(edit self, pose: Pose, time: F64) -> List<Bool> fails Problem {
+  fix = Fix { pose, time }
+  before = @drive else fail Problem.not_timed
+  before.check(fix)
+  check_pose(@boom, @field.grid, pose)
+  is_jump = before.is_jump(fix)
+  if not is_jump { @paint_legs(before.legs_to(fix)) }
+
+  // Nothing fails from here on.
+  var drive = @drive.take() else panic("timed driving has begun")
+  @pose = pose
+  if is_jump {
+    @course = Course.straight_from(pose)
+    drive.jump_to(fix)
+  } else {
+    @course.follow(pose, @boom.width)
+    drive.move_to(fix)
+  }
+
+  commands = drive.commands()
+  @drive = drive
+  commands
+}
+
+fn Painter.paint_legs(edit self, take legs: List<Leg>) {
+  legs.retain(leg => leg.spreading.has(true))
+
+  // Any leg's arc may leave the grid, so they're all laid out before one is painted.
+  sweeps = legs.map(leg => sweep_between(leg.from.pose, leg.to.pose, @boom, @field.grid))
+  for at, leg in legs {
+    paint(sweeps[at], leg.spreading, @field.cells, edit @treated, edit @doubled)
+  }
 }
 
 // Says which sections should be on over the ground ahead.
@@ -191,9 +259,13 @@ fn Painter.sweep_ahead(self, look: LookAhead) -> Sweep {
   // With no skip, the ground ahead starts at the very corners where the last move's strips ended.
   claim if succeeds and look.skip == 0.0 { result.starts_at(@boom, @field.grid, @pose) }
 
+  sweep_along(@course, @pose, look, @boom, @field.grid)
+}
+
+fn sweep_along(course: Course, pose: Pose, look: LookAhead, boom: Boom, grid: Grid) -> Sweep {
   if not (is_distance(look.length) and is_distance(look.skip)) { fail Problem.bad_look_ahead }
-  (from, to, motion) = @course.stretch(@pose, look.skip, max(look.length, @field.grid.cell_size))
-  Sweep.new(@boom, @field.grid, from, to, motion)
+  (from, to, motion) = course.stretch(pose, look.skip, max(look.length, grid.cell_size))
+  Sweep.new(boom, grid, from, to, motion)
 }
 
 fn is_distance(metres: F64) -> Bool { metres >= 0.0 and metres.is_finite() }

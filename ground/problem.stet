@@ -10,6 +10,12 @@ pub type Problem =
   | bad_look_ahead
   | wrong_section_count
   | bad_min_area
+  | bad_delay
+  | bad_top_speed
+  | bad_longest_gap
+  | bad_time
+  | false_fix
+  | not_timed
 
 Problem is Shown {
   fn text(self) -> Text {
@@ -24,6 +30,12 @@ Problem is Shown {
       :bad_look_ahead => "a look-ahead's length and skip must be finite, and not negative"
       :wrong_section_count => "a move needs one Bool for each of the boom's sections"
       :bad_min_area => "the least area of a patch must be a number"
+      :bad_delay => "a gate's delays must be from 0 to 10 seconds"
+      :bad_top_speed => "the top speed must be positive and finite"
+      :bad_longest_gap => "the longest gap between poses must be positive and finite"
+      :bad_time => "a time must be finite and not go back, and two poses can't share one"
+      :false_fix => "the boom couldn't have reached that position at its top speed"
+      :not_timed => "timed driving hasn't begun, or an untimed move has ended it"
     }
   }
 }

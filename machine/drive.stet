@@ -1,0 +1,125 @@
+// The state of timed driving: its clock, its master switch, and each section's gate.
+import ../ground/problem { Problem }
+import ./fix { Fix }
+import ./gate { Delays, Gate }
+import ./speedometer { Speedometer }
+import ./switching { LookAhead, Percent }
+
+const longest_delay = 10.0
+
+// The settings for timed driving, in seconds and metres. The delays are from a command until a gate
+// starts or stops spreading. `length` and the two limits are as in a LookAhead.
+pub data Timing {
+  opening_delay: F64,
+  shutting_delay: F64,
+  length: F64,
+  treated_limit: Percent = 50,
+  outside_limit: Percent = 50,
+  top_speed: F64,
+  longest_gap: F64,
+}
+
+fn Timing.check(self) {
+  if not (is_delay(@opening_delay) and is_delay(@shutting_delay)) { fail Problem.bad_delay }
+  if not is_positive(@top_speed) { fail Problem.bad_top_speed }
+  if not is_positive(@longest_gap) { fail Problem.bad_longest_gap }
+}
+
+fn is_delay(seconds: F64) -> Bool { 0.0 <= seconds <= longest_delay }
+fn is_positive(number: F64) -> Bool { number > 0.0 and number.is_finite() }
+
+// `time` is the last one that was accepted, of a pose or of the master switch.
+pub type Drive {
+  timing: Timing,
+  time: F64,
+  speedometer: Speedometer,
+  is_master_on: Bool,
+  gates: List<Gate>,
+}
+
+pub fn Drive.new(timing: Timing, sections: Int, start: Fix) -> Drive {
+  timing.check()
+  if not start.time.is_finite() { fail Problem.bad_time }
+  gate = Gate.shut(Delays { opening: timing.opening_delay, shutting: timing.shutting_delay })
+  Drive {
+    timing,
+    time: start.time,
+    speedometer: Speedometer.new(start),
+    is_master_on: false,
+    gates: List.filled(sections, gate),
+  }
+}
+
+pub fn Drive.commands(self) -> List<Bool> { @gates.map(gate => gate.is_on) }
+
+pub fn Drive.look(self, skip: F64) -> LookAhead {
+  LookAhead {
+    length: @timing.length,
+    skip,
+    treated_limit: @timing.treated_limit,
+    outside_limit: @timing.outside_limit,
+  }
+}
+
+pub fn Drive.set_master(edit self, is_on: Bool, time: F64) {
+  @check_time(time)
+  if not is_on {
+    for edit gate in @gates { gate.command(false, time) }
+  }
+
+  @is_master_on = is_on
+  @time = time
+}
+
+fn Drive.check_time(self, time: F64) {
+  if not (time.is_finite() and time >= @time) { fail Problem.bad_time }
+}
+
+// Fails unless `fix` can be the next one, as a move or as a jump.
+pub fn Drive.check(self, fix: Fix) {
+  @check_time(fix.time)
+  if fix.time == @speedometer.latest.time { fail Problem.bad_time }
+  if not fix.pose.is_finite() { fail Problem.not_finite }
+  if not @is_jump(fix) and fix.is_faster_than(@timing.top_speed, @speedometer.latest) {
+    fail Problem.false_fix
+  }
+}
+
+pub fn Drive.is_jump(self, fix: Fix) -> Bool {
+  fix.is_later_than(@timing.longest_gap, @speedometer.latest)
+}
+
+// A part of a move during which no gate starts or stops spreading.
+pub data Leg { from: Fix, to: Fix, spreading: List<Bool> }
+
+// Cuts the move to `fix` wherever a gate changes. The whole boom is cut there, so that neighbouring
+// sections still share their corners.
+pub fn Drive.legs_to(self, fix: Fix) -> List<Leg> {
+  start = @speedometer.latest
+  var legs = List<Leg>(), from = start
+  while from.time < fix.time {
+    var until = fix.time
+    for gate in @gates { until = gate.next_change(from.time, until) }
+    to = start.towards(fix, until)
+    legs.push(Leg { from, to, spreading: @gates.map(gate => gate.is_spreading(from.time)) })
+    from = to
+  }
+
+  legs
+}
+
+pub fn Drive.jump_to(edit self, fix: Fix) {
+  @speedometer = Speedometer.new(fix)
+  @time = fix.time
+}
+
+// Ends a move that has been painted, and commands the sections.
+pub fn Drive.move_to(edit self, fix: Fix) {
+  @speedometer.follow(fix)
+  @time = fix.time
+  is_on = @is_master_on and @speedometer.pace() is not none
+  for edit gate in @gates {
+    gate.forget_before(fix.time)
+    gate.command(is_on, fix.time)
+  }
+}
