@@ -1,0 +1,118 @@
+// Timed driving with bad poses, bad times and bad settings.
+import coverage { LookAhead, Painter, Timing }
+import ./driving { pose, wide_job }
+import ./timed {
+  all_off, all_on, go_north, northward, once_and_repeated, runs, slow_opening, switched_on,
+  timed_job,
+}
+
+// Drives on from a tick until 14 s, with the master switch going off at 10.02 s.
+fn finish(edit painter: Painter, tick: Int) {
+  _ = go_north(edit painter, tick, 100)
+  painter.set_master(false, 10.02)
+  _ = go_north(edit painter, 101, 140)
+}
+
+test "a false fix is refused, and the next pose paints across it" {
+  var painter = switched_on(slow_opening)
+  _ = go_north(edit painter, 20, 59)
+  expect painter.drive_to(pose(each(90.0, 1e9), 40.0, 0.0), 6.0) fails :false_fix
+  finish(edit painter, 61)
+  expect once_and_repeated(painter) == (130_320, 0)
+}
+
+test "a pose that's given twice is refused the second time" {
+  var painter = switched_on(slow_opening)
+  _ = go_north(edit painter, 20, 70)
+  expect painter.drive_to(northward(70), 7.0) fails :bad_time
+  finish(edit painter, 71)
+  expect once_and_repeated(painter) == (130_320, 0)
+}
+
+test "a gap in the poses is left untreated, and the gates carry on" {
+  var painter = switched_on(slow_opening)
+  _ = go_north(edit painter, 20, 50)
+  expect painter.drive_to(northward(80), 8.0) == all_on
+  finish(edit painter, 81)
+  expect runs(painter, :once) == [(262, 350), (500, 624)]
+  expect once_and_repeated(painter) == (76_320, 0)
+}
+
+test "exactly the top speed is accepted, and exactly the longest gap is no jump" {
+  var painter = switched_on(Timing { ..slow_opening, top_speed: 5.0 })
+  _ = go_north(edit painter, 20, 24)
+  expect painter.drive_to(pose(50.0, 32.000_001, 0.0), 4.4) fails :false_fix
+  finish(edit painter, 44)
+  expect once_and_repeated(painter) == (130_320, 0)
+}
+
+test "a jump repeats the commands wherever it lands, and speed and course start afresh" {
+  var painter = switched_on(slow_opening)
+  _ = go_north(edit painter, 20, 50)
+  expect painter.drive_to(pose(5000.0, 0.0, 0.0), 8.0) == all_on
+  expect painter.drive_to(pose(50.0, 200.0, 180.0), 11.0) == all_on
+  expect painter.sections_wanted(LookAhead { length: 1.0, skip: 100.0 }) == all_on
+  expect painter.drive_to(pose(50.0, 200.0, 180.0), 11.1) == all_off
+  expect runs(painter, :once) == [(262, 350)]
+}
+
+test "the master switch works while no poses come" {
+  var painter = switched_on(slow_opening)
+  _ = go_north(edit painter, 20, 50)
+  painter.set_master(false, 7.9)
+  painter.set_master(each(false, true), 7.95)
+  expect painter.drive_to(northward(80), 8.0) == all_off
+  _ = go_north(edit painter, 81, 90)
+  expect runs(painter, :once) == [(262, 350), (500, 518)]
+}
+
+test "a time has to be finite and not go back, though the master switch may share a pose's" {
+  var painter = switched_on(slow_opening)
+  for time in [1.92, F64.nan(), F64.infinity(), -F64.infinity()] {
+    expect painter.drive_to(northward(19), time) fails :bad_time
+    expect painter.set_master(false, time) fails :bad_time
+  }
+
+  expect painter.drive_to(northward(20), 1.95) == all_on
+  painter.set_master(false, 1.95)
+  expect painter.begin_timed(northward(0), F64.nan(), slow_opening) fails :bad_time
+}
+
+test "a pose that an untimed move would refuse is refused even as a jump" {
+  var painter = timed_job(slow_opening)
+  expect painter.drive_to(pose(F64.infinity(), 10.0, 0.0), each(1.0, 3.0)) fails :not_finite
+  expect painter.drive_to(pose(1e9, 10.0, 0.0), 3.0) fails :too_far
+  expect painter.begin_timed(pose(50.0, 10.0, F64.nan()), 0.0, slow_opening) fails :not_finite
+}
+
+fn begin(edit painter: Painter, timing: Timing) { painter.begin_timed(northward(0), 9.0, timing) }
+
+test "a bad setting is refused, and the drive goes on" {
+  var painter = switched_on(slow_opening)
+  _ = go_north(edit painter, 20, 25)
+  for delay in [-0.001, 10.001, F64.nan()] {
+    expect begin(edit painter, Timing { ..slow_opening, opening_delay: delay }) fails :bad_delay
+    expect begin(edit painter, Timing { ..slow_opening, shutting_delay: delay }) fails :bad_delay
+  }
+
+  for bad in [0.0, -1.0, F64.infinity(), F64.nan()] {
+    expect begin(edit painter, Timing { ..slow_opening, top_speed: bad }) fails :bad_top_speed
+    expect begin(edit painter, Timing { ..slow_opening, longest_gap: bad }) fails :bad_longest_gap
+  }
+
+  for length in [-1.0, F64.infinity(), F64.nan()] {
+    expect begin(edit painter, Timing { ..slow_opening, length }) fails :bad_look_ahead
+  }
+
+  expect begin(edit painter, Timing { ..slow_opening, length: 1e9 }) fails :too_far
+  finish(edit painter, 26)
+  expect once_and_repeated(painter) == (130_320, 0)
+}
+
+test "timed calls are refused until it begins, with delays from 0 to 10 s" {
+  var painter = wide_job()
+  expect painter.drive_to(northward(1), 0.1) fails :not_timed
+  (opening_delay, shutting_delay) = (each(0.0, 10.0), each(0.0, 10.0))
+  begin(edit painter, Timing { ..slow_opening, opening_delay, shutting_delay })
+  expect painter.drive_to(northward(1), 9.1) == all_off
+}
