@@ -38,6 +38,20 @@ pub fn LookAhead.allows(self, ground: GroundAhead) -> Bool {
     and not exceeds(ground.outside, inside + ground.outside, @outside_limit)
 }
 
+// Whether the limits allow spreading on some ground, and if not, why.
+pub type Verdict = fresh | treated | outside
+
+internal fn LookAhead.verdict(self, ground: GroundAhead) -> Verdict {
+  spec field = ground.untreated + ground.treated
+
+  claim (result == :fresh) == @allows(ground)
+  claim (result == :outside)
+    == (field == 0 or ground.outside * 100 > @outside_limit * (field + ground.outside))
+
+  if @allows(ground) { return :fresh }
+  if LookAhead { ..self, treated_limit: 100 }.allows(ground) { :treated } else { :outside }
+}
+
 fn exceeds(part: Int, whole: Int, limit: Percent) -> Bool {
   i128(part) * 100 > i128(whole) * i128(limit)
 }
