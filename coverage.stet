@@ -16,7 +16,7 @@ import ./machine/fix { Fix }
 import ./machine/motion { Motion }
 import ./machine/painting { are_nested, paint, passes_over, times, times_after }
 import ./machine/survey { is_survey_of, sees_no, sees_only, survey }
-import ./machine/switching
+import ./machine/switching { Verdict, verdict_on }
 import ./raster/cells { Cell, all_cells }
 import ./raster/clusters { Cluster }
 import ./raster/tiles { Bitmap }
@@ -189,7 +189,7 @@ pub fn Painter.drive_to(edit self, pose: Pose, time: F64) -> List<Bool> fails Pr
     drive.jump_to(fix)
   } else {
     @course.follow(pose, @boom.width)
-    drive.move_to(fix)
+    drive.move_to(fix, look => @verdicts(look))
   }
 
   commands = drive.commands()
@@ -205,6 +205,13 @@ fn Painter.paint_legs(edit self, take legs: List<Leg>) {
   for at, leg in legs {
     paint(sweeps[at], leg.spreading, @field.cells, edit @treated, edit @doubled)
   }
+}
+
+// A look that leaves the grid is taken to be outside the field. Refusing its pose would lose ground
+// that was really spread, and leave the gates open.
+fn Painter.verdicts(self, look: LookAhead) -> List<Verdict> {
+  grounds = @ground_ahead(look) catch _ { return List.filled(@boom.sections(), Verdict.outside) }
+  grounds.map(ground => verdict_on(ground, look))
 }
 
 // Says which sections should be on over the ground ahead.

@@ -2,10 +2,14 @@
 import ../ground/problem { Problem }
 import ./fix { Fix }
 import ./gate { Delays, Gate }
-import ./speedometer { Speedometer }
-import ./switching { LookAhead, Percent }
+import ./planning { most_lag, moves_in_view }
+import ./speedometer { Pace, Speedometer }
+import ./switching { LookAhead, Percent, Verdict }
 
 const longest_delay = 10.0
+
+// Delays that are a whole number of moves apart can seem to be this much of a move further.
+const lag_rounding = 0.001
 
 // The settings for timed driving, in seconds and metres. The delays are from a command until a gate
 // starts or stops spreading. `length` and the two limits are as in a LookAhead.
@@ -113,13 +117,44 @@ pub fn Drive.jump_to(edit self, fix: Fix) {
   @time = fix.time
 }
 
-// Ends a move that has been painted, and commands the sections.
-pub fn Drive.move_to(edit self, fix: Fix) {
+// Ends a move that has been painted, and commands the sections. `judge` looks ahead from `fix`, and
+// gives a verdict for each section.
+pub fn Drive.move_to(edit self, fix: Fix, judge: fn(LookAhead) -> List<Verdict>) {
   @speedometer.follow(fix)
   @time = fix.time
-  is_on = @is_master_on and @speedometer.pace() is not none
-  for edit gate in @gates {
-    gate.forget_before(fix.time)
-    gate.command(is_on, fix.time)
+  commands = if @is_master_on and @speedometer.pace() is some(pace) {
+    @plan(pace, judge)
+  } else {
+    List.filled(@gates.size, false)
   }
+
+  for section, edit gate in @gates {
+    gate.forget_before(fix.time)
+    gate.command(commands[section], fix.time)
+  }
+}
+
+fn Drive.plan(self, pace: Pace, judge: fn(LookAhead) -> List<Verdict>) -> List<Bool> {
+  sooner = min(@timing.opening_delay, @timing.shutting_delay)
+  later = max(@timing.opening_delay, @timing.shutting_delay)
+  lag = ((later - sooner) / pace.interval - lag_rounding).ceil().to_int_clamped(0, most_lag)
+
+  // The moves between the two delays are squeezed to fit, so that one look is exactly at each.
+  step = (later - sooner) / F64(max(lag, 1))
+  looks = List.filled_by(moves_in_view(lag), at => {
+    seconds = if at < lag {
+      sooner + F64(at) * step
+    } else {
+      later + F64(at - lag) * max(step, pace.interval)
+    }
+
+    judge(@look(pace.speed * seconds))
+  })
+
+  quick = @timing.opening_delay < @timing.shutting_delay
+  List.filled_by(@gates.size, section => {
+    gate = @gates[section]
+    pending = if gate.is_on == quick { none } else { some(F64(lag) - (@time - gate.since) / step) }
+    planning.plan(looks.map(look => look[section]), quick, lag, pending)
+  })
 }

@@ -41,15 +41,15 @@ pub fn LookAhead.allows(self, ground: GroundAhead) -> Bool {
 // Whether the limits allow spreading on some ground, and if not, why.
 pub type Verdict = fresh | treated | outside
 
-internal fn LookAhead.verdict(self, ground: GroundAhead) -> Verdict {
+pub fn verdict_on(ground: GroundAhead, look: LookAhead) -> Verdict {
   spec field = ground.untreated + ground.treated
 
-  claim (result == :fresh) == @allows(ground)
+  claim (result == :fresh) == look.allows(ground)
   claim (result == :outside)
-    == (field == 0 or ground.outside * 100 > @outside_limit * (field + ground.outside))
+    == (field == 0 or ground.outside * 100 > look.outside_limit * (field + ground.outside))
 
-  if @allows(ground) { return :fresh }
-  if LookAhead { ..self, treated_limit: 100 }.allows(ground) { :treated } else { :outside }
+  if look.allows(ground) { return :fresh }
+  if LookAhead { ..look, treated_limit: 100 }.allows(ground) { :treated } else { :outside }
 }
 
 fn exceeds(part: Int, whole: Int, limit: Percent) -> Bool {
