@@ -1,5 +1,5 @@
 // A receiver's noise mustn't switch sections off over fresh ground.
-import coverage { Boom, Field, LookAhead, Painter }
+import coverage { Boom, Field, LookAhead, Painter, Timing }
 import random
 import ../ground/shapes { rectangle }
 import ./driving { ahead_of, pose, wide_job, wide_job_after_a_leg }
@@ -74,5 +74,36 @@ test "no jitter within README.md's limits switches a section off on a straight p
 
     // Reversing takes a moment to notice.
     if direction > 0.0 or metres >= 0.5 { expect not painter.sections_wanted(look).has(false) }
+  }
+}
+
+test "nor does it in timed driving" (seed: u32) {
+  limit = each(Limit.half_metre, Limit.one_metre, Limit.two_metres)
+  var rng = random.new(Int(seed))
+  timing = Timing {
+    opening_delay: 2.0 * rng.float().powi(2),
+    shutting_delay: 2.0 * rng.float().powi(2),
+    length: limit.length,
+    top_speed: 25.0,
+    longest_gap: 2.0,
+  }
+
+  start = pose(rng.float(), rng.float(), 360.0 * rng.float())
+  (step, odds) = (0.05 + (limit.length - 0.05) * rng.float().powi(2), 1 + rng.below(3).pow(2))
+  first = pose(start.x, start.y, start.heading + limit.in_first_2_m)
+  var painter =
+    Painter.new(Field.new(rectangle(-120.0, -120.0, 120.0, 120.0)), Boom.even(36.0, 12), first)
+  painter.begin_timed(first, 0.0, timing)
+  painter.set_master(true, 0.0)
+
+  var error = 1.0, metres = 0.0
+  while metres < 6.0 + 10.0 * step * timing.opening_delay {
+    metres += step
+    error = next_error(edit rng, error, odds)
+    degrees = error * if metres <= 2.0 { limit.in_first_2_m } else { limit.jitter }
+    middle = ahead_of(start, metres)
+    commands =
+      painter.drive_to(pose(middle.x, middle.y, start.heading + degrees), 0.1 * metres / step)
+    expect not commands.has(false)
   }
 }
