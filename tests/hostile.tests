@@ -1,5 +1,5 @@
 // Whatever a caller passes, each call returns or fails with a Problem, and the rules still hold.
-import coverage { Boom, Field, LookAhead, Painter, Percent, Point, Pose }
+import coverage { Boom, Field, LookAhead, Painter, Percent, Point, Pose, Timing }
 import ../ground/shapes { rectangle }
 import ./driving { square_job }
 
@@ -81,6 +81,75 @@ test "no calls stop the program, and one that's refused changes nothing" (calls:
 
   expect painter.missed_patches().sum(patch => patch.cells) == painter.totals().untreated
   expect painter.doubled_patches().sum(patch => patch.cells) == painter.totals().repeated
+}
+
+// A time is given as a step from the last one that was accepted.
+type TimedCall =
+  | begin(Spot, Number, [Number; 5])
+  | master(Bool, Number)
+  | drive(Spot, Number)
+  | creep
+
+fn make_timed_call(
+  edit painter: Painter,
+  edit now: F64,
+  call: TimedCall,
+  cell_size: F64,
+) -> List<Bool> {
+  var commands = List<Bool>(), time = now + 0.5
+  match call {
+    :begin(spot, step, settings) => {
+      timing = Timing {
+        opening_delay: settings[0].value(0.1).abs(),
+        shutting_delay: settings[1].value(0.1).abs(),
+        length: settings[2].value(cell_size).abs(),
+        top_speed: settings[3].value(100.0 * cell_size).abs(),
+        longest_gap: settings[4].value(1.0).abs(),
+      }
+
+      time = now + step.value(1.0)
+      painter.begin_timed(spot.pose(cell_size), time, timing)
+    }
+    :master(is_on, step) => {
+      time = now + step.value(0.1)
+      painter.set_master(is_on, time)
+    }
+    :drive(spot, step) => {
+      time = now + step.value(0.1)
+      commands = painter.drive_to(spot.pose(cell_size), time)
+    }
+    :creep => commands =
+      painter.drive_to(Pose { ..painter.pose, y: painter.pose.y + 2.0 * cell_size }, time)
+  }
+
+  now = time
+  commands
+}
+
+test "no timed calls stop the program, and a job goes on as if the refused ones hadn't come" (
+  calls: List<TimedCall>,
+) {
+  cell_size = each(0.1, 1e-300, 1e306)
+  field = Field.new(rectangle(0.0, 0.0, 70.0 * cell_size, 70.0 * cell_size), cell_size: cell_size)
+  start = Pose { x: 0.0, y: 0.0, heading: 0.0 }
+  var painter = Painter.new(field, Boom.even(40.0 * cell_size, 2), start), now = 0.0
+  timing = Timing {
+    opening_delay: 0.7,
+    shutting_delay: 1.2,
+    length: cell_size,
+    top_speed: 100.0 * cell_size,
+    longest_gap: 2.0,
+  }
+
+  painter.begin_timed(start, now, timing)
+  painter.set_master(true, now)
+
+  var twin = copy painter, twin_now = now
+  for call in [TimedCall.creep] + calls + [TimedCall.creep; 4] {
+    commands = make_timed_call(edit painter, edit now, call, cell_size) catch _ { continue }
+    twin_commands = make_timed_call(edit twin, edit twin_now, call, cell_size)
+    expect commands == twin_commands and painter.totals() == twin.totals()
+  }
 }
 
 test "any field and boom are either refused or can be painted" (

@@ -1,6 +1,6 @@
 // Compares the painter with a model that knows nothing of strips or tiles. It watches one point on
 // the ground while the boom moves, and counts the times that a section which is on passes over it.
-import coverage { Boom, Field, Painter, Point, Pose, Treatment }
+import coverage { Boom, Field, Painter, Point, Pose, Timing, Treatment }
 import random
 import ../ground/shapes { rectangle }
 import ./driving { ahead_of, pose, treatment, turned }
@@ -62,10 +62,12 @@ fn expected_at(moves: [Move], x: F64, y: F64) -> Treatment {
   if passes == 0 { :untreated } else if passes == 1 { :once } else { :repeated }
 }
 
-// An arc may be drawn a sixteenth of a cell out, so a cell may take after ground that near it.
-fn is_expected_nearby(moves: [Move], x: F64, y: F64, found: Treatment) -> Bool {
-  16.any_below(direction => {
-    nearby = ahead_of(pose(x, y, 22.5 * F64(direction)), 0.07)
+// An arc may be drawn a sixteenth of a cell out, so a cell may take after ground that near it. That
+// ground is searched on some evenly spaced rings, each turned a little from the last.
+fn is_expected_nearby(moves: [Move], x: F64, y: F64, found: Treatment, rings: Int) -> Bool {
+  (16 * rings).any_below(at => {
+    ring = F64(at / 16)
+    nearby = ahead_of(pose(x, y, 22.5 * F64(at) + 13.9 * ring), 0.07 * (1.0 - ring / F64(rings)))
     expected_at(moves, nearby.x, nearby.y) == found
   })
 }
@@ -81,12 +83,16 @@ test "a cell is treated as often as a section passes over it" {
     moves.push(move)
   }
 
+  check_map(painter, moves, rings: 1)
+}
+
+fn check_map(painter: Painter, moves: [Move], rings: Int) {
   var cells = List<Treatment>()
   for row in 0..side {
     for column in 0..side {
       (x, y) = (F64(column) + 0.5, F64(row) + 0.5)
       found = treatment(painter, x, y) else panic("the cell is in the field")
-      expect found == expected_at(moves, x, y) or is_expected_nearby(moves, x, y, found)
+      expect found == expected_at(moves, x, y) or is_expected_nearby(moves, x, y, found, rings)
       cells.push(found)
     }
   }
@@ -103,4 +109,81 @@ test "a cell is treated as often as a section passes over it" {
   expect doubled.sum(patch => patch.cells) == totals.repeated
   expect missed.all(patch => painter.treatment_at(patch.inside) == :untreated)
   expect doubled.all(patch => painter.treatment_at(patch.inside) == :repeated)
+}
+
+// In the timed test, all times are whole ticks, and the boom takes one for each step of its path.
+const tick = 0.03
+
+type Command { at: Int, sections_on: List<Bool> }
+
+// Whether a command to open has acted by `now`, and the next one to shut hasn't.
+fn is_open(commands: [Command], section: Int, opening: Int, shutting: Int, now: Int) -> Bool {
+  commands.size.any_below(index => {
+    on = commands[index]
+    off = commands[index..].first_where(later => not later.sections_on[section])
+    on.sections_on[section] and on.at + opening <= now and now < (off?.at else now + 1) + shutting
+  })
+}
+
+// A straight move's path has only its two ends, and this gives it as many steps as a turn's.
+fn in_40_steps(path: [Pose]) -> List<Pose> {
+  [from, to] = path else return path
+  List.filled_by(41, at => {
+    share = F64(at) / 40.0
+    pose(from.x + share * (to.x - from.x), from.y + share * (to.y - from.y), from.heading)
+  })
+}
+
+fn check_timed_drive(seed: Int) {
+  var rng = random.new(seed)
+  (opening, shutting) = (rng.below(9).pow(2), rng.below(9).pow(2))
+  timing = Timing {
+    opening_delay: F64(opening) * tick,
+    shutting_delay: F64(shutting) * tick,
+    length: 2.0,
+    treated_limit: 80,
+    outside_limit: 100,
+    top_speed: 100.0,
+    longest_gap: 40.0 * tick,
+  }
+
+  field = Field.new(rectangle(0.0, 0.0, F64(side), F64(side)), cell_size: 1.0)
+  start = pose(12.0, 12.0, between(edit rng, 0.0, 360.0))
+  var painter = Painter.new(field, Boom.new(widths), start)
+  painter.begin_timed(start, 0.0, timing)
+  painter.set_master(true, 0.0)
+
+  var moves = List<Move>(), commands = List<Command>(), now = 0
+  for _ in 0..8 {
+    path = in_40_steps(random_move(edit rng, painter.pose).path)
+    is_jump = rng.below(8) == 0
+    for step in 0..40 {
+      if rng.below(100) == 0 {
+        painter.set_master(false, F64(now) * tick)
+        commands.push(Command { at: now, sections_on: List.filled(widths.size, false) })
+      }
+
+      if rng.below(10) == 0 { painter.set_master(true, F64(now) * tick) }
+      sections_on =
+        List.filled_by(widths.size, section => is_open(commands, section, opening, shutting, now))
+      if not is_jump and sections_on.has(true) {
+        moves.push(Move { path: path[step..step + 2], sections_on })
+      }
+
+      now += 1
+    }
+
+    now += Int(is_jump)
+    commands.push(Command { at: now, sections_on: painter.drive_to(path[40], F64(now) * tick) })
+  }
+
+  check_map(painter, moves, rings: 70)
+}
+
+test "in timed driving, as often as a section passes over it while its gate is open" (seed: u32) {
+  check_timed_drive(Int(seed))
+}
+
+test "a cell may take after a sliver or a wedge that one ring would miss" {
+  check_timed_drive(each(748_444, 4_037_886_511))
 }

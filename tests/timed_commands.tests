@@ -94,3 +94,15 @@ test "a look that leaves the grid commands the sections off, and its move is pai
   expect painter.drive_to(pose(50.0, 100_000.0, 0.0), 10.1) == all_off
   expect runs(painter, :once) == [(262, 2000)]
 }
+
+test "a slow command stands if the machine turns out to be 20 cm short when it acts" {
+  var painter = switched_on(each(slow_opening, slow_shutting), [(50.1, 70.0)], [(100.0, 110.2)])
+  var answers = List<List<Bool>>()
+  for tick in 20..=300 {
+    short = if 72 <= tick < 90 or tick >= 192 { 0.2 } else { 0.0 }
+    answers.push(painter.drive_to(pose(50.0, northward(tick).y - short, 0.0), seconds(tick)))
+  }
+
+  answers.dedup()
+  expect answers.size == 5
+}

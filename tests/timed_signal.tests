@@ -116,3 +116,13 @@ test "timed calls are refused until it begins, with delays from 0 to 10 s" {
   begin(edit painter, Timing { ..slow_opening, opening_delay, shutting_delay })
   expect painter.drive_to(northward(1), 9.1) == all_off
 }
+
+test "a move whose arc leaves the grid after a gate has changed paints none of its parts" {
+  var painter = switched_on(Timing { ..slow_opening, opening_delay: 0.1, top_speed: 1e9 })
+  _ = go_north(edit painter, 20, 25)
+  for is_on in [false, true] { painter.set_master(is_on, 2.52) }
+  _ = go_north(edit painter, 26, 26)
+  expect painter.drive_to(pose(100_000.0, 100_000.0, 179.0), 4.5) fails :too_far
+  finish(edit painter, 27)
+  expect once_and_repeated(painter) == ((624 - 205) * 360, 0)
+}
