@@ -44,7 +44,9 @@ fn is_spreading(sections_on: [Bool], along: F64) -> Bool {
   })
 }
 
-fn expected_at(moves: [Move], x: F64, y: F64) -> Treatment {
+fn expected_at(moves: [Move], x: F64, y: F64) -> Treatment { treated_by(moves, x, y, is_spreading) }
+
+fn treated_by(moves: [Move], x: F64, y: F64, counts: fn([Bool], F64) -> Bool) -> Treatment {
   var passes = 0
   for move in moves {
     var before = seen_from(move.path[0], x, y)
@@ -52,7 +54,7 @@ fn expected_at(moves: [Move], x: F64, y: F64) -> Treatment {
       after = seen_from(boom, x, y)
       if (before.0 > 0.0) != (after.0 > 0.0) {
         along = before.1 + (after.1 - before.1) * before.0 / (before.0 - after.0)
-        passes += Int(is_spreading(move.sections_on, along))
+        passes += Int(counts(move.sections_on, along))
       }
 
       before = after
@@ -72,6 +74,16 @@ fn is_expected_nearby(moves: [Move], x: F64, y: F64, found: Treatment, rings: In
   })
 }
 
+// The arcs of two passes that are both that near a cell may each be out their own way.
+fn is_between_arcs(moves: [Move], x: F64, y: F64, found: Treatment) -> Bool {
+  shifts = [-0.07, 0.07]
+  least =
+    treated_by(moves, x, y, (on, along) => shifts.all(shift => is_spreading(on, along + shift)))
+  most =
+    treated_by(moves, x, y, (on, along) => shifts.any(shift => is_spreading(on, along + shift)))
+  Int(least) <= Int(found) <= Int(most)
+}
+
 test "a cell is treated as often as a section passes over it" {
   var rng = random.new(each(0..40))
   field = Field.new(rectangle(0.0, 0.0, F64(side), F64(side)), cell_size: 1.0)
@@ -83,16 +95,16 @@ test "a cell is treated as often as a section passes over it" {
     moves.push(move)
   }
 
-  check_map(painter, moves, rings: 1)
+  check_map(painter, moves, (x, y, found) => is_expected_nearby(moves, x, y, found, rings: 1))
 }
 
-fn check_map(painter: Painter, moves: [Move], rings: Int) {
+fn check_map(painter: Painter, moves: [Move], is_near_enough: fn(F64, F64, Treatment) -> Bool) {
   var cells = List<Treatment>()
   for row in 0..side {
     for column in 0..side {
       (x, y) = (F64(column) + 0.5, F64(row) + 0.5)
       found = treatment(painter, x, y) else panic("the cell is in the field")
-      expect found == expected_at(moves, x, y) or is_expected_nearby(moves, x, y, found, rings)
+      expect found == expected_at(moves, x, y) or is_near_enough(x, y, found)
       cells.push(found)
     }
   }
@@ -177,13 +189,15 @@ fn check_timed_drive(seed: Int) {
     commands.push(Command { at: now, sections_on: painter.drive_to(path[40], F64(now) * tick) })
   }
 
-  check_map(painter, moves, rings: 70)
+  check_map(painter, moves, (x, y, found) => {
+    is_expected_nearby(moves, x, y, found, rings: 70) or is_between_arcs(moves, x, y, found)
+  })
 }
 
 test "in timed driving, as often as a section passes over it while its gate is open" (seed: u32) {
   check_timed_drive(Int(seed))
 }
 
-test "a cell may take after a sliver or a wedge that one ring would miss" {
-  check_timed_drive(each(748_444, 4_037_886_511))
+test "the same, with a cell beside a sliver, beside a wedge and between two arcs" {
+  check_timed_drive(each(748_444, 4_037_886_511, 291_080_472))
 }
