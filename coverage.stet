@@ -156,6 +156,14 @@ pub fn Painter.jump_to(edit self, pose: Pose) fails Problem {
 // Jumps to `pose` and begins timed driving there, with every gate shut and the master switch off.
 // Times are in seconds, from any origin.
 pub fn Painter.begin_timed(edit self, pose: Pose, time: F64, timing: Timing) fails Problem {
+  claim if fails {
+    identical(self, old self)
+  } else {
+    @drive is some(begun) and not begun.is_master_on
+  }
+
+  claim identical(@treated, old @treated) and identical(@doubled, old @doubled)
+
   drive = Drive.new(timing, @boom.sections(), Fix { pose, time })
   check_pose(@boom, @field.grid, pose)
 
@@ -167,6 +175,9 @@ pub fn Painter.begin_timed(edit self, pose: Pose, time: F64, timing: Timing) fai
 
 // Off commands every section off at `time`, and keeps them off. On lets the next pose command them.
 pub fn Painter.set_master(edit self, is_on: Bool, time: F64) fails Problem {
+  claim if fails { identical(self, old self) } else { @drive?.is_master_on == is_on }
+  claim identical(@treated, old @treated) and identical(@doubled, old @doubled)
+
   edit drive = @drive else fail Problem.not_timed
   drive.set_master(is_on, time)
 }
@@ -174,6 +185,36 @@ pub fn Painter.set_master(edit self, is_on: Bool, time: F64) fails Problem {
 // Moves the boom, paints what each section swept while it was really spreading, and returns the
 // commands to give the gates at `time`.
 pub fn Painter.drive_to(edit self, pose: Pose, time: F64) -> List<Bool> fails Problem {
+  claim if fails { identical(self, old self) } else { identical(@pose, pose) }
+  claim @drive?.is_master_on == (old @drive)?.is_master_on
+
+  // With the master switch off, or the machine standing, no section is commanded on. A jump has no
+  // speed.
+  spec jumps = old @drive is some(earlier) and earlier.is_jump(Fix { pose, time })
+
+  claim if succeeds and result.has(true) {
+    @drive is some(now) and now.is_master_on and (jumps or now.is_moving())
+  }
+
+  claim if succeeds and jumps {
+    identical(@treated, old @treated)
+      and identical(@doubled, old @doubled)
+      and old @drive is some(last)
+      and result == last.commands()
+  }
+
+  // Each cell of the field is treated once more for each strip that covers it in each leg of a
+  // move.
+  claim if succeeds and not jumps and old @drive is some(last) {
+    spec legs = last.legs_to(Fix { pose, time })
+
+    every cell: Cell {
+      passes = passes_in_legs(cell, legs, legs.size, @boom, @field.grid)
+      times(@treated, @doubled, cell)
+        == times_after(passes, @field.cells, old @treated, old @doubled, cell)
+    }
+  }
+
   fix = Fix { pose, time }
   before = @drive else fail Problem.not_timed
   before.check(fix)
@@ -197,14 +238,49 @@ pub fn Painter.drive_to(edit self, pose: Pose, time: F64) -> List<Bool> fails Pr
   commands
 }
 
-fn Painter.paint_legs(edit self, take legs: List<Leg>) {
-  legs.retain(leg => leg.spreading.has(true))
+// How many strips cover a cell in the first `count` legs, of the sections that were spreading.
+spec fn passes_in_legs(cell: Cell, legs: [Leg], count: Int, boom: Boom, grid: Grid) -> Int {
+  claim result >= 0
+
+  if not (0 < count <= legs.size) { return 0 }
+  leg = legs[count - 1]
+  earlier = passes_in_legs(cell, legs, count - 1, boom, grid)
+  if sweep_of(leg, boom, grid) returns some(sweep) {
+    earlier + passes_over(cell, sweep, sweep.pieces, leg.spreading)
+  } else {
+    earlier
+  }
+}
+
+fn Painter.paint_legs(edit self, legs: [Leg]) {
+  claim if fails { identical(self, old self) }
+  claim if succeeds {
+    every cell: Cell {
+      passes = passes_in_legs(cell, legs, legs.size, @boom, @field.grid)
+      times(@treated, @doubled, cell)
+        == times_after(passes, @field.cells, old @treated, old @doubled, cell)
+    }
+  }
 
   // Any leg's arc may leave the grid, so they're all laid out before one is painted.
-  sweeps = legs.map(leg => sweep_between(leg.from.pose, leg.to.pose, @boom, @field.grid))
+  sweeps = legs.map(leg => sweep_of(leg, @boom, @field.grid))
   for at, leg in legs {
-    paint(sweeps[at], leg.spreading, @field.cells, edit @treated, edit @doubled)
+    invariant every cell: Cell {
+      passes = passes_in_legs(cell, legs, at, @boom, @field.grid)
+      times(@treated, @doubled, cell)
+        == times_after(passes, @field.cells, old @treated, old @doubled, cell)
+    }
+
+    if sweeps[at] is some(sweep) {
+      paint(sweep, leg.spreading, @field.cells, edit @treated, edit @doubled)
+    }
   }
+}
+
+// Returns none if there's nothing to paint.
+fn sweep_of(leg: Leg, boom: Boom, grid: Grid) -> Sweep? {
+  if not leg.spreading.has(true) { return none }
+  sweep_between(leg.from.pose, leg.to.pose, boom, grid)
 }
 
 // A look that leaves the grid is taken to be outside the field. Refusing its pose would lose ground

@@ -37,11 +37,15 @@ pub type Drive {
   timing: Timing,
   time: F64,
   speedometer: Speedometer,
-  is_master_on: Bool,
+  pub readonly is_master_on: Bool,
   gates: List<Gate>,
 }
+  // With the master switch off, no section is commanded on.
+  claim @is_master_on or every gate in @gates { not gate.is_on }
 
 pub fn Drive.new(timing: Timing, sections: Int, start: Fix) -> Drive {
+  claim if succeeds { not result.is_master_on }
+
   timing.check()
   if not start.time.is_finite() { fail Problem.bad_time }
   gate = Gate.shut(Delays { opening: timing.opening_delay, shutting: timing.shutting_delay })
@@ -56,6 +60,8 @@ pub fn Drive.new(timing: Timing, sections: Int, start: Fix) -> Drive {
 
 pub fn Drive.commands(self) -> List<Bool> { @gates.map(gate => gate.is_on) }
 
+pub spec fn Drive.is_moving(self) -> Bool { @speedometer.pace() is not none }
+
 pub fn Drive.look(self, skip: F64) -> LookAhead {
   LookAhead {
     length: @timing.length,
@@ -66,6 +72,9 @@ pub fn Drive.look(self, skip: F64) -> LookAhead {
 }
 
 pub fn Drive.set_master(edit self, is_on: Bool, time: F64) {
+  claim succeeds == (time.is_finite() and time >= old @time)
+  claim if fails { identical(self, old self) } else { @is_master_on == is_on }
+
   @check_time(time)
   if not is_on {
     for edit gate in @gates { gate.command(false, time) }
@@ -99,17 +108,56 @@ pub data Leg { from: Fix, to: Fix, spreading: List<Bool> }
 // Cuts the move to `fix` wherever a gate changes. The whole boom is cut there, so that neighbouring
 // sections still share their corners.
 pub fn Drive.legs_to(self, fix: Fix) -> List<Leg> {
+  claim every leg in result {
+    leg.spreading.size == @gates.size and every section, gate in @gates {
+      every moment: F64 {
+        if leg.from.time <= moment < leg.to.time {
+          leg.spreading[section] == gate.is_spreading(moment)
+        }
+      }
+    }
+  }
+
+  // The legs lead from the last fix to this one, each from the very pose where the one before
+  // ended.
+  claim every at in 1..result.size { identical(result[at].from, result[at - 1].to) }
+  claim if @speedometer.latest.time < fix.time {
+    result.size > 0
+      and identical(result[0].from, @speedometer.latest)
+      and identical(result[result.size - 1].to, fix)
+  }
+
   start = @speedometer.latest
   var legs = List<Leg>(), from = start
   while from.time < fix.time {
-    var until = fix.time
-    for gate in @gates { until = gate.next_change(from.time, until) }
-    to = start.towards(fix, until)
+    invariant if legs.is_empty() {
+      identical(from, start)
+    } else {
+      identical(legs[0].from, start)
+        and identical(legs[legs.size - 1].to, from)
+        and (from.time < fix.time or identical(from, fix))
+    }
+
+    to = start.towards(fix, @next_change(from.time, fix.time))
     legs.push(Leg { from, to, spreading: @gates.map(gate => gate.is_spreading(from.time)) })
     from = to
   }
 
   legs
+}
+
+fn Drive.next_change(self, from: F64, until: F64) -> F64 {
+  claim if from < until { from < result <= until }
+  claim every gate in @gates { gate.is_steady(from, result) }
+
+  var next = until
+  for at, gate in @gates {
+    invariant every done in @gates[..at] { done.is_steady(from, next) }
+
+    next = gate.next_change(from, next)
+  }
+
+  next
 }
 
 pub fn Drive.jump_to(edit self, fix: Fix) {
@@ -120,6 +168,9 @@ pub fn Drive.jump_to(edit self, fix: Fix) {
 // Ends a move that has been painted, and commands the sections. `judge` looks ahead from `fix`, and
 // gives a verdict for each section.
 pub fn Drive.move_to(edit self, fix: Fix, judge: fn(LookAhead) -> List<Verdict>) {
+  claim @is_master_on == old @is_master_on
+  claim if @commands().has(true) { @is_moving() }
+
   @speedometer.follow(fix)
   @time = fix.time
   commands = if @is_master_on and @speedometer.pace() is some(pace) {
