@@ -1,0 +1,4 @@
+#!/bin/sh
+set -e
+stet build bench/timed_day.stet -o tmp/timed_day
+tmp/timed_day
