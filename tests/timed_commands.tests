@@ -1,8 +1,9 @@
 // Each command comes early by its own delay. Runs of ground are in tenths of a metre.
-import coverage { Painter, Timing }
-import ./driving { pose }
+import coverage { Painter, Point, Timing }
+import ./driving { pose, treatment, turned }
 import ./timed {
   all_off, all_on, go_north, northward, runs, seconds, slow_opening, slow_shutting, switched_on,
+  timed_job,
 }
 
 // Drives from 2 s to 30 s, and counts the changes in the commands, which are alike for all
@@ -105,4 +106,26 @@ test "a slow command stands if the machine turns out to be 20 cm short when it a
 
   answers.dedup()
   expect answers.size == 5
+}
+
+test "in a turn, forward or back, each section stops where its own arc meets a band" {
+  (timing, direction) = (each(slow_opening, slow_shutting), each(1.0, -1.0))
+  (start, centre) = (pose(35.0, 80.0, 90.0 - 90.0 * direction), Point { x: 95.0, y: 80.0 })
+  var painter = timed_job(timing, [(110.0, 150.0)])
+  painter.begin_timed(start, 0.0, timing)
+  painter.set_master(true, 0.0)
+  for tick in 1..=100 {
+    _ = painter.drive_to(
+      turned(start, centre, (0.5 * F64(tick) / 60.0).to_degrees()),
+      seconds(tick),
+    )
+  }
+
+  // These are the radii of the middles of the six inner sections.
+  for radius in [43.5, 46.5, 49.5, 52.5, 55.5, 58.5] {
+    for metres in [-0.7, 0.2] {
+      angle = (30.0 / radius).asin() + metres / radius
+      expect treatment(painter, 95.0 - radius * angle.cos(), 80.0 + radius * angle.sin()) == :once
+    }
+  }
 }
