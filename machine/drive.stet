@@ -151,11 +151,7 @@ fn Drive.next_change(self, from: F64, until: F64) -> F64 {
   claim every gate in @gates { gate.is_steady(from, result) }
 
   var next = until
-  for at, gate in @gates {
-    invariant every done in @gates[..at] { done.is_steady(from, next) }
-
-    next = gate.next_change(from, next)
-  }
+  for gate in @gates { next = gate.next_change(from, next) }
 
   next
 }

@@ -63,11 +63,8 @@ pub fn Gate.next_change(self, from: F64, until: F64) -> F64 {
 
   var next = until
   if @is_on and from < @since + @delays.opening < next { next = @since + @delays.opening }
-  for at, spell in @spells {
+  for spell in @spells {
     invariant not (@is_on and from < @since + @delays.opening < next)
-    invariant every done in @spells[..at] {
-      not (from < done.from < next or from < done.until < next)
-    }
 
     if from < spell.from < next { next = spell.from }
     if from < spell.until < next { next = spell.until }
