@@ -2,17 +2,18 @@
 
 ## Open questions about the spec
 - **May timed driving begin again at an earlier time?** It may, since each beginning starts a new clock. One false time far in the future is accepted as a jump, and then every true time is refused, even the master switch's, so beginning again is the way out.
+- **Should a jump be accepted even beyond the grid's range?** The ticket says "however far away", but a pose over 1,048,576 cells from the field is refused with `too_far`, as `jump_to` refuses it.
 
 ## Rules that must always hold
 1. Consecutive strips, and the strips of neighbouring sections, meet with no gap and no false overlap, beyond the rounding that's described below.
 2. All the ground that a section sweeps while it's on is painted, even in a tight turn, and no other ground is.
-3. A section switches off when the treated share of the ground ahead exceeds the chosen limit. It stays on over fresh ground inside the field.
+3. A section switches off when the treated share of the ground ahead exceeds the chosen limit. It stays on over fresh ground inside the field. In timed driving, that gives way to rule 12, and to the rule for stretches that are too short for the delays.
 4. Untreated, once-treated and repeatedly treated cells always add up to the field's total, and each count agrees with the map.
 5. Every missed or doubled cell is reported in exactly one patch.
 6. Bad input fails with a `Problem`, and a call that's refused changes nothing, including the commands that are still taking effect. The exception is a `Percent` out of range, which panics where the caller makes it.
 7. On a straight pass over fresh ground, jitter within the limit that README.md gives switches no section off.
 8. After 3 m of steady motion, whatever came before it, the ground ahead is the ground that's painted next if that motion goes on. For a turn on the spot, the 3 m are at the ends.
-9. The map depends only on the poses and the sections that were on, and not on the course.
+9. The map depends only on the poses and the sections that were spreading, and not on the course.
 10. Driving or standing for hours, timed or not, takes no more memory beyond the map, and no more time for each pose.
 11. In timed driving, the map shows exactly the ground that each section swept while it was really spreading, with no gap or false overlap where a gate changes during a move.
 12. With the master switch off, or the machine standing, no section is commanded on.
@@ -42,6 +43,10 @@
 - A section commanded on at a and off at b spreads from a plus the opening delay until b plus the shutting delay, if that leaves any time, even where a and b are the same. Spells that overlap join.
 - Each command is early by its own delay. At a steady speed on a straight run, spreading starts and stops within one move of where an instant gate's would.
 - Where a stretch is too short for the delays, a section spreads as little as it can outside the field, then misses as little as it can, and then doubles as little as it can.
+- That's judged over the ground in view, which reaches past the longer delay by the difference between the two. If early and late are as good, the harm comes after the stretch. If early is better, a section may stop before a ditch or start before fresh ground, or stay off between two narrow ditches.
+- The slower command stands if the edge that it was given for turns out to be up to half a move further on.
+- Speed times a delay is a look-ahead distance like any other, so on a radius of under 2 m the commands aren't early enough.
+- Ground ahead that leaves the grid's range counts as outside the field, and its pose is accepted. A length that leaves it from the first pose is refused.
 - Speed is that of the boom's middle, in a straight line, over the last second or what there is of it. Under 0.25 m/s the machine is standing, as it is in a turn on the spot about its middle.
-- A pose more than the longest gap after the last is a jump, which paints nothing and repeats the last commands. Any other is a false fix if it's beyond the top speed's reach.
+- A pose more than the longest gap after the last is a jump, which paints nothing and repeats the last commands. Any other is a false fix if it's beyond the top speed's reach. Those two limits and the 0.25 m/s allow for the rounding of the numbers given.
 - A time that isn't finite or is earlier than the last accepted one is refused, and so is a pose at the last pose's time. A pose and the master switch may share a time.

@@ -40,16 +40,64 @@ Positions are metres east and north on a flat map, such as a UTM zone. A pose is
 | `jump_to(pose)` | Moves without painting, as after losing the signal. |
 | `sections_wanted(look)` | Says which sections should be on. |
 | `ground_ahead(look)` | Gives the counts of cells behind that answer. |
+| `begin_timed(pose, time, timing)` | Jumps there and begins timed driving, with every gate shut and the master switch off. `move_to` and `jump_to` end it. |
+| `drive_to(pose, time)` | Paints what the gates really spread on the way, and returns each section's command. |
+| `set_master(is_on, time)` | Off commands every section off at that time, so shut the gates then. On lets the next pose command them. |
 | `totals()`, `area_of(cells)` | Counts untreated, once-treated and repeatedly treated cells, and converts a count to square metres. |
 | `missed_patches(min_area)`, `doubled_patches(min_area)` | Lists connected patches, largest first, each with its area, its bounds and a point inside it. |
 | `treatment_at(point)` | Reads one cell, as for drawing a map. |
 | `tile_bytes()` | Says how much memory the tiles use. |
 
-A `LookAhead` covers `length` metres, starting `skip` metres ahead, along the curve that the boom's middle is following. Set `skip` to speed times the gate's delay, and `length` to at least the distance between positions, and to at least what the heading's jitter needs (see below). With a skip, the answer is for the gates, and `move_to` needs the sections that were really spreading. A section is off if over `treated_limit` percent of the field's ground there is treated, if over `outside_limit` percent of the ground is outside the field, or if all of it is. Both limits are 50 by default.
+A `LookAhead` covers `length` metres, starting `skip` metres ahead, along the curve that the boom's middle is following. Set `skip` to speed times the gate's delay, and `length` to at least the distance between positions, and to at least what the heading's jitter needs (see below). With a skip, the answer is for the gates, and `move_to` needs the sections that were really spreading. Timed driving works both out for you. A section is off if over `treated_limit` percent of the field's ground there is treated, if over `outside_limit` percent of the ground is outside the field, or if all of it is. Both limits are 50 by default.
 
 Bad input fails with a `Problem`, and changes nothing. There's one exception: a limit is a `Percent`, so one outside 0 to 100 panics where you build the `LookAhead`. Check a number from outside with `Percent.of(n)`.
 
 So that the arithmetic is exact, a field can be 524,288 cells across (52 km at 10 cm), and the boom and the ground ahead have to stay within twice that of its south-west corner.
+
+## Timed driving
+Give each pose with its time in seconds, and send the answer to the gates. Every report works as in an untimed job.
+
+```stet
+import farm/coverage { Boom, Field, Painter, Point, Pose, Timing }
+
+fn main() {
+  corners = [(0.0, 0.0), (24.0, 0.0), (24.0, 100.0), (0.0, 100.0)]
+  field = Field.new(corners.map(((x, y)) => Point { x, y }))
+  start = Pose { x: 12.0, y: -10.0, heading: 0.0 }
+  var painter = Painter.new(field, Boom.even(24.0, 8), start)
+  timing = Timing {
+    opening_delay: 1.24,
+    shutting_delay: 0.46,
+    length: 1.0,
+    top_speed: 15.0,
+    longest_gap: 2.0,
+  }
+
+  // One pass north at 5 m/s, from 10 m before the field, with ten poses a second.
+  painter.begin_timed(start, 0.0, timing)
+  painter.set_master(true, 0.0)
+  var was_on = false
+  for step in 1..=240 {
+    time = F64(step) / 10.0
+    pose = Pose { ..start, y: start.y + 5.0 * time }
+    commands = painter.drive_to(pose, time) catch :false_fix { continue }
+    if commands[0] != was_on { Console.print("{commands[0]} at {pose.y} m") }
+    was_on = commands[0]
+  }
+
+  for patch in painter.missed_patches() { Console.print("missed {patch.area.round()} m2") }
+}
+```
+
+That prints `true at -6.5 m`, `false at 97.5 m` and `missed 5 m2`.
+
+Each delay is from 0 to 10 s, and each command comes early by its own, at the speed of the last second. `Timing` also has `treated_limit` and `outside_limit`. Set `length` to at least the distance between poses, or a narrow band or ditch can pass unseen.
+
+**Short stretches.** A gate that's slower to open can't leave a gap shorter than the difference between its delays plus one move, which is 4.4 m above. So it doubles a narrower band, and misses some ground beside a narrower ditch. A gate that's slower to shut can't spread for less than that, so it doubles some ground beside a sliver of fresh ground, and misses the sliver only if there's no room for that inside the field.
+
+**Moving off from standing misses ground.** Under 0.25 m/s every section is commanded off. They're commanded on once the last second's poses span 25 cm, and spread an opening delay later. All the ground that's covered until then is missed: 6.7 m for a machine that leaves at once at 5 m/s with the settings above, and less if it pulls away gently. To miss none, back up over treated ground first.
+
+**A bad signal.** A pose more than `longest_gap` after the last is a jump, which paints nothing and repeats the last commands. Any other fails with `false_fix` if it's too far for `top_speed`. A time that goes back or isn't finite fails with `bad_time`, as does a second pose at one time. After either, carry on with the next pose.
 
 ## Jitter in the heading
 The curve ahead is measured over the last 2 m, so that jitter doesn't read as a turn. The price is that it takes up to 3 m to catch up when a turn starts or ends. A change between forward and reverse is noticed within 50 cm.
@@ -63,10 +111,10 @@ Enough jitter still switches sections off, since an end of the boom swings back 
 | 2 m | 0 | 1 degree | 0.3 degrees |
 | 1 m | 1 m | 1.3 degrees | 0.3 degrees |
 
-The last column is for the first 2 m after the start, a jump or a change of direction, where there's less to measure over. Neither covers the 3 m after a turn or the 50 cm after a change of direction, while the course is still catching up. These were measured with true positions, from standing still to a `length` apart, with 10 cm cells, 12 and 72 sections and both limits at 50, and then rounded down. With more jitter than that, smooth the headings first.
+The last column is for the first 2 m after the start, a jump or a change of direction, where there's less to measure over. Neither covers the 3 m after a turn or the 50 cm after a change of direction, while the course is still catching up. These were measured with true positions, from standing still to a `length` apart, with 10 cm cells, 12 and 72 sections and both limits at 50, and then rounded down. With more jitter than that, smooth the headings first. For timed driving, use the rows with no skip.
 
 ## Speed
-Cells are bits in tiles of 64 by 64, and a tile has memory of its own only while it's partly set. bench/main.stet spreads 1,000 hectares, a billion cells, with a 36 m boom of 12 sections. On one core of a Xeon server, a look-ahead and a move together take 4 to 7 microseconds, the tiles take under 40 MB, and listing the patches takes under 0.1 s. The largest field allowed takes about 20 s to lay out, 30 s to list and 500 MB. Laying out a field also takes up to 5 kB for each corner, and only memory limits the number of corners or of partly set tiles.
+Cells are bits in tiles of 64 by 64, and a tile has memory of its own only while it's partly set. bench/main.stet spreads 1,000 hectares, a billion cells, with a 36 m boom of 12 sections. On one core of a Xeon server, a look-ahead and a move together take 4 to 7 microseconds, the tiles take under 40 MB, and listing the patches takes under 0.1 s. A timed pose takes about 25 microseconds with the delays above, in the tenth hour as in the first. It makes two look-aheads for each pose that comes in the difference between the delays, up to about 2,000, which take 0.2 s with 1,024 sections. The largest field allowed takes about 20 s to lay out, 30 s to list and 500 MB. Laying out a field also takes up to 5 kB for each corner, and only memory limits the number of corners or of partly set tiles.
 
 ## What's proved
 The proofs start from the field's cells, and from the corners of the strips once they've been rounded to 1024ths of a cell. A strip covers a cell if the cell's centre is inside it by the even-odd rule. They're about calls that return.
@@ -91,11 +139,21 @@ The proofs start from the field's cells, and from the corners of the strips once
 - `sections_wanted` has a section on exactly when, by those counts, neither limit is exceeded and some of the ground is in the field.
 - So it's on if all of those cells, and the one that would stand for them, are untreated cells of the field. It's off if none of them is, unless `treated_limit` is 100.
 
+**Timed driving** (coverage.stet, machine/drive.stet, machine/gate.stet)
+- A gate that's commanded on and then off spreads from the opening delay after the one until the shutting delay after the other, and its earlier spells are kept.
+- A move is cut into legs that lead from the last timed pose to the new one, each from the very pose where the one before ended. No gate starts or stops spreading within a leg. Each cell of the field is treated once more for each strip that covers it in each leg, of the sections that were spreading then. Where the cuts fall on the ground, and that the gates get the right delays and times, are only tested.
+- With the master switch off, `drive_to` commands no section on. Nor does it after a move that finds the machine standing. Measuring the speed is only tested.
+- A jump paints nothing and repeats the last commands. `begin_timed` and `set_master` paint nothing.
+- A `begin_timed`, `set_master` or `drive_to` that's refused changes nothing, the gates included.
+
 ## What's only tested
 - All that's done in floats: where the joints are at a pose, the arc between two poses, and areas in square metres. Each cell is treated as often as a section passes over it, by a separate model of random drives with tight turns and reversing. Straight runs at any heading and closed circles leave no gap and no overlap. Nor do twisted strips, except that rounding can double a cell where the boom moves under a 1024th of a cell between poses.
 - The course, and NOTES.md's rules about it. After a random route and then 3 m of any steady motion, or 50 cm the other way, the ground ahead is the ground that's painted next, with or without a skip. An hour of noisy poses leaves the course's memory small.
 - The limits on jitter, by random straight passes with jitter up to each limit in the table.
+- Timed painting, by that same model with random delays, jumps and switching, and which poses are jumps or false fixes.
+- Which timed commands are given. Random straight passes start and stop within one move of an instant gate, and don't flicker with 2 cm of noise. Over short stretches, no series of commands does less harm, for all ground that fits in one view with delays up to two moves apart.
 - A boundary and its holes fill the same cells as a plain winding test, and a tangled one keeps within its memory.
 - Patches are those that a flood fill finds, they add up to the totals, and they're listed in order and left out by area as described.
 - That no input stops the program, by generated calls with NaNs, infinities and extreme sizes. Indexes and overflow that aren't proved safe are checked at run time.
+- test/timed_day.sh checks the totals of ten hours of timed driving, and prints the time for each pose.
 - test/widest_field.sh runs the optimized package on a field that spans the whole size allowed. slow/largest_field.stet fills that whole square, and is run by hand.
