@@ -1,8 +1,7 @@
 # Notes
 
 ## Open questions about the spec
-- **May timed driving begin again at an earlier time?** It may, since each beginning starts a new clock. One false time far in the future is accepted as a jump, and then every true time is refused, even the master switch's, so beginning again is the way out.
-- **Should a jump be accepted even beyond the grid's range?** The ticket says "however far away", but a pose over 1,048,576 cells from the field is refused with `too_far`, as `jump_to` refuses it.
+- **What becomes of ground in a zone that was already treated?** The ticket has the untreated count go down by all of the field's cells in a zone, but if some were treated, that would break rule 4. So each count goes down by its own cells in the zone, and the job no longer shows that they were spread or doubled. Should it keep a record of that?
 
 ## Rules that must always hold
 1. Consecutive strips, and the strips of neighbouring sections, meet with no gap and no false overlap, beyond the rounding that's described below.
@@ -17,6 +16,8 @@
 10. Driving or standing for hours, timed or not, takes no more memory beyond the map, and no more time for each pose.
 11. In timed driving, the map shows exactly the ground that each section swept while it was really spreading, with no gap or false overlap where a gate changes during a move.
 12. With the master switch off, or the machine standing, no section is commanded on.
+13. Once a zone is marked, the look-ahead sees it just as it would a hole that was there from the start.
+14. Marking a zone changes no cell outside it, and a zone that's refused changes nothing.
 
 ## Other rules
 - A section is also off when more than a chosen share of the ground ahead is outside the field, and always when all of it is. The treated share is a share of the field's ground alone.
@@ -38,8 +39,16 @@
 - A `min_area` that's NaN is refused, and a negative one leaves no patch out.
 - Patches of equal size are listed from south to north, and then from west to east.
 
+## Other rules of no-spread zones
+- A zone takes in the same cells as a hole with its corners would, and may overlap holes, other zones and the boundary. From then on that ground is outside the field, so it's in no total and no patch, and the rules about painting don't cover it.
+- A zone with none of the field's cells in it is accepted, and changes nothing. A zone can't be taken back.
+- Corners are refused as a hole's are, and a zone that would leave no cell is refused with `empty_field`.
+- Marking a zone doesn't move the boom, restart the course or end timed driving. It gives no command itself, and the next look-ahead or pose sees it.
+- Marking a small zone takes no longer in a large field.
+
 ## Other rules of timed driving
 - It begins as a jump does, with every gate shut and the master switch off. A `move_to` or `jump_to` that's accepted ends it, and what the gates had still to spread isn't painted.
+- Beginning again starts a new clock, even at an earlier time.
 - A section commanded on at a and off at b spreads from a plus the opening delay until b plus the shutting delay, if that leaves any time, even where a and b are the same. Spells that overlap join.
 - Each command is early by its own delay. At a steady speed on a straight run, spreading starts and stops within one move of where an instant gate's would.
 - Where a stretch is too short for the delays, a section spreads as little as it can outside the field, then misses as little as it can, and then doubles as little as it can.
@@ -48,5 +57,5 @@
 - Speed times a delay is a look-ahead distance like any other, so on a radius of under 2 m the commands aren't early enough.
 - Ground ahead that leaves the grid's range counts as outside the field, and its pose is accepted. A length that leaves it from the first pose is refused.
 - Speed is that of the boom's middle, in a straight line, over the last second or what there is of it. Under 0.25 m/s the machine is standing, as it is in a turn on the spot about its middle.
-- A pose more than the longest gap after the last is a jump, which paints nothing and repeats the last commands. Any other is a false fix if it's beyond the top speed's reach. Those two limits and the 0.25 m/s allow for the rounding of the numbers given.
+- A pose more than the longest gap after the last is a jump, which paints nothing and repeats the last commands. One beyond the grid's range is refused with `too_far`. Any other pose is a false fix if it's beyond the top speed's reach. Those two limits and the 0.25 m/s allow for the rounding of the numbers given.
 - A time that isn't finite or is earlier than the last accepted one is refused, and so is a pose at the last pose's time. A pose and the master switch may share a time.
