@@ -97,7 +97,9 @@ Each delay is from 0 to 10 s, and each command comes early by its own, at the sp
 
 **Moving off from standing misses ground.** Under 0.25 m/s every section is commanded off. They're commanded on once the last second's poses span 25 cm, and spread an opening delay later. All the ground that's covered until then is missed: 6.7 m for a machine that leaves at once at 5 m/s with the settings above, and less if it pulls away gently. To miss none, back up over treated ground first.
 
-**A bad signal.** A pose more than `longest_gap` after the last is a jump, which paints nothing and repeats the last commands. Any other fails with `false_fix` if it's too far for `top_speed`. A time that goes back or isn't finite fails with `bad_time`, as does a second pose at one time. After either, carry on with the next pose.
+**A bad signal.** A pose more than `longest_gap` after the last is a jump, which paints nothing and repeats the last commands. Any other fails with `false_fix` if it's too far for `top_speed`. A time that goes back or isn't finite fails with `bad_time`, as does a second pose at one time. After either, carry on with the next pose. A jump beyond the grid's range fails with `too_far`.
+
+**A false time far ahead** is accepted as a jump, and then every true time fails with `bad_time`, even in `set_master`. The way out is to call `begin_timed` again, which starts a new clock and keeps the map. It takes every gate to be shut and the master switch to be off, so shut the gates, and then switch it on again.
 
 ## Jitter in the heading
 The curve ahead is measured over the last 2 m, so that jitter doesn't read as a turn. The price is that it takes up to 3 m to catch up when a turn starts or ends. A change between forward and reverse is noticed within 50 cm.

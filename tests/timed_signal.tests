@@ -78,6 +78,16 @@ test "a time has to be finite and not go back, though the master switch may shar
   expect painter.begin_timed(northward(0), F64.nan(), slow_opening) fails :bad_time
 }
 
+test "beginning again is the way out after a false time far ahead" {
+  var painter = timed_job(slow_opening)
+  _ = painter.drive_to(northward(1), 1e9)
+  expect painter.drive_to(northward(2), 0.2) fails :bad_time
+  expect painter.set_master(true, 0.2) fails :bad_time
+  painter.begin_timed(northward(2), 0.2, slow_opening)
+  painter.set_master(true, 0.2)
+  expect painter.drive_to(northward(3), 0.3) == all_on
+}
+
 test "a pose that an untimed move would refuse is refused even as a jump" {
   var painter = timed_job(slow_opening)
   expect painter.drive_to(pose(F64.infinity(), 10.0, 0.0), each(1.0, 3.0)) fails :not_finite
