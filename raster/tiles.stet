@@ -105,11 +105,10 @@ pub inline fn bits_from(column: Int) -> u64 {
 pub fn Bitmap.new() -> Bitmap {
   claim every cell: Cell { not result.holds(cell) }
 
+  empty = Tile { rows: [0; tile_side], count: 0 }
   full = Tile { rows: [u64.max_value(); tile_side], count: tile_cells }
-  Bitmap { bands: [], tiles: [empty_tile(), full], spare_slots: [], count: 0 }
+  Bitmap { bands: [], tiles: [empty, full], spare_slots: [], count: 0 }
 }
-
-fn empty_tile() -> Tile { Tile { rows: [0; tile_side], count: 0 } }
 
 pub fn Tile.is_full(self) -> Bool {
   claim if result {
@@ -189,7 +188,7 @@ pub inline fn Bitmap.add(edit self, edit stencil: Stencil) -> Bool {
   had_any = @tiles[slot].add(edit stencil)
   @count += @tiles[slot].count - before
   proof recount(@bands, tiles_before, @tiles, Place { x: tile_x, y: tile_y })
-  if @tiles[slot].is_full() { @share_full(tile_x, tile_y) }
+  if @tiles[slot].is_full() { @share(tile_x, tile_y, full_slot) }
   had_any
 }
 
@@ -223,27 +222,58 @@ inline fn Tile.add(edit self, edit stencil: Stencil) -> Bool {
   repeated != 0
 }
 
-// Gives an empty tile memory of its own.
+// Clears the cells that are in `other`. It visits only `other`'s tiles.
+pub fn Bitmap.remove(edit self, other: Bitmap) {
+  for tile_y in 0..other.tile_rows() {
+    for tile_x in other.tile_columns(tile_y) {
+      @remove_from_tile(tile_x, tile_y, other.tile(tile_x, tile_y))
+    }
+  }
+}
+
+fn Bitmap.remove_from_tile(edit self, tile_x: Int, tile_y: Int, cells: Tile) {
+  var slot = @slot(tile_x, tile_y)
+  if slot == empty_slot { return }
+  if slot == full_slot { slot = @allocate(tile_x, tile_y) }
+
+  before = @tiles[slot].count
+  @tiles[slot].remove(cells)
+  @count += @tiles[slot].count - before
+  if @tiles[slot].count == 0 { @share(tile_x, tile_y, empty_slot) }
+}
+
+fn Tile.remove(edit self, other: Tile) {
+  for row in 0..tile_side { @rows[row] &= ~other.rows[row] }
+  @count = @rows.sum(word => word.count_ones())
+}
+
+// Gives an empty or a full tile memory of its own.
 fn Bitmap.allocate(edit self, tile_x: Int, tile_y: Int) -> u32 {
   spec place = Place { x: tile_x, y: tile_y }
   require -reach <= tile_x * tile_side < reach and 0 <= tile_y * tile_side < reach
-  proved require slot_in(@bands, place) == empty_slot
+  proved require slot_in(@bands, place) <= full_slot
   claim result == slot_in(@bands, place) and result > full_slot
   claim every cell: Cell { @holds(cell) == (old self).holds(cell) }
 
+  tile = copy @tile(tile_x, tile_y)
   slot = @spare_slots.pop() else u32(@tiles.size)
-  if slot == @tiles.size { @tiles.push(empty_tile()) } else { @tiles[slot] = empty_tile() }
+  if slot == @tiles.size { @tiles.push(tile) } else { @tiles[slot] = tile }
   set_slot(edit @bands, tile_x, tile_y, slot)
   slot
 }
 
-fn Bitmap.share_full(edit self, tile_x: Int, tile_y: Int) {
+// Gives up the memory of a tile that has become the same as a shared one.
+fn Bitmap.share(edit self, tile_x: Int, tile_y: Int, shared_slot: u32) {
   spec slot = slot_in(old @bands, Place { x: tile_x, y: tile_y })
-  proved require slot > full_slot and @tiles[slot].is_full()
+  proved require shared_slot <= full_slot < slot
+  proved require every row in 0..tile_side {
+    @tiles[slot].rows[row] == @tiles[shared_slot].rows[row]
+  }
+
   claim every cell: Cell { @holds(cell) == (old self).holds(cell) }
 
   @spare_slots.push(@slot(tile_x, tile_y))
-  set_slot(edit @bands, tile_x, tile_y, full_slot)
+  set_slot(edit @bands, tile_x, tile_y, shared_slot)
 }
 
 fn set_slot(edit bands: List<Band>, tile_x: Int, tile_y: Int, slot: u32) {

@@ -40,6 +40,32 @@ test "a bitmap agrees with a plain map of words" (stamps: List<Stamp>) {
   }
 }
 
+fn stamp_all(edit bitmap: Bitmap, stamps: [Stamp]) {
+  for stamp in stamps {
+    var stencil = stencil_of(stamp)
+    _ = bitmap.add(edit stencil)
+  }
+}
+
+test "removing a bitmap clears its cells and no others" (rounds: List<([Stamp; 3], [Stamp; 2])>) {
+  var bitmap = Bitmap.new()
+  for (added, removed) in rounds {
+    var other = Bitmap.new(), count = 0
+    stamp_all(edit bitmap, added)
+    stamp_all(edit other, removed)
+    before = copy bitmap
+    bitmap.remove(other)
+    for tile_x in -3..=4 {
+      for row in -1..=128 {
+        expect bitmap.word(tile_x, row) == (before.word(tile_x, row) & ~other.word(tile_x, row))
+        count += bitmap.word(tile_x, row).count_ones()
+      }
+    }
+
+    expect bitmap.count == count
+  }
+}
+
 test "a cell is found by its column and row" {
   var bitmap = Bitmap.new(), stencil = stencil_of(:rows(2, 1, 5, 6, 0b100))
   _ = bitmap.add(edit stencil)
@@ -58,4 +84,19 @@ test "empty and full tiles have no memory of their own" {
 
   expect bitmap.count == 100 * 4096
   expect bitmap.tiles.size == 3  // The two shared tiles, and one that was used again and again.
+}
+
+test "a tile that's been emptied gives its memory back" {
+  var bitmap = Bitmap.new()
+  stamp_all(edit bitmap, [:whole(0, 0), :whole(1, 0), :whole(2, 0)])
+  for tile_x in 0..2 {
+    for (first, end) in [(0, 10), (10, 64)] {
+      var part = Bitmap.new()
+      stamp_all(edit part, [:rows(tile_x, 0, first, end, u64.max_value())])
+      bitmap.remove(part)
+    }
+  }
+
+  expect bitmap.count == 4096 and bitmap.tile_columns(0) == [2]
+  expect bitmap.tiles.size == 3
 }
