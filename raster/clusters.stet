@@ -16,7 +16,8 @@ type Labels { parents: List<Int> = [], clusters: List<Cluster> = [] }
 // first cells.
 pub fn find(within: Bitmap, except: Bitmap) -> List<Cluster> {
   var labels = Labels {}, below = List<Run>(), runs = List<Run>()
-  for tile_y in 0..within.tile_rows() {
+  (south, north) = within.tile_rows()
+  for tile_y in south..north {
     columns =
       within.tile_columns(tile_y).filter(tile_x => not except.tile(tile_x, tile_y).is_full())
     for row in tile_y * tile_side..(tile_y + 1) * tile_side {

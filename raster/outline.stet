@@ -1,5 +1,5 @@
 // Fills a polygon with holes.
-import ./edges { Edge, GridPoint }
+import ./edges { Edge, GridPoint, units_per_cell }
 import ./tiles { Bitmap, Stencil, bits_from, tile_shift, tile_side }
 
 // Ring 0 is the outline, and the others are holes. `turn` is 1 going north and -1 going south.
@@ -11,19 +11,59 @@ type Run { row: Int, from: Int, to: Int }
 
 // Returns the cells that the first ring winds around and none of the others does. Winding, unlike
 // counting crossings, makes no hole where a boundary that was driven overlaps its own start.
-//
-// It works on one row of tiles at a time, since the crossings of every row at once could take far
-// more memory than the bitmap.
 pub fn fill(rings: [List<GridPoint>]) -> Bitmap {
   require rings.size > 0
 
-  var waiting = sides_of(rings), sides = List<Side>()
-  waiting.sort_by_int(side => -side.edge.first_row())
-  end_row = waiting.filter(side => side.ring == 0).map(side => side.edge.end_row()).max() else 0
+  var bitmap = Bitmap.new()
+  each_band(rings, 0, tile_rows_of(rings[0]).1, (tile_y, runs) => {
+    var stencils = stencils_of(tile_y, runs)
+    for edit stencil in stencils { _ = bitmap.add(edit stencil) }
+  })
 
-  var bitmap = Bitmap.new(), runs = List<Run>()
+  bitmap
+}
+
+// Returns the cells of `within` that the ring winds around. It spends no time on the rest of
+// `within`, nor on ground beyond its bounds.
+pub fn fill_within(ring: [GridPoint], within: Bitmap) -> Bitmap {
+  (own, allowed) = (tile_rows_of(ring), within.tile_rows())
+  (south, north) = (max(own.0, allowed.0), min(own.1, allowed.1))
+  var bitmap = Bitmap.new(first_y: south)
+  each_band([ring], south, north, (tile_y, runs) => {
+    (west, east) = within.tile_span(tile_y)
+    clipped = runs.filter_map(run => run.between(west * tile_side, east * tile_side))
+    var stencils = stencils_of(tile_y, clipped)
+    for edit stencil in stencils {
+      stencil.clip_to(within)
+      _ = bitmap.add(edit stencil)
+    }
+  })
+
+  bitmap
+}
+
+fn Run.between(self, west: Int, east: Int) -> Run? {
+  (from, to) = (max(@from, west), min(@to, east))
+  if from < to { Run { row: @row, from, to } } else { none }
+}
+
+// A range of `tile_y` that has every row which the ring crosses.
+fn tile_rows_of(ring: [GridPoint]) -> (Int, Int) {
+  rows = ring.map(corner => corner.y.floor_div(units_per_cell * tile_side))
+  (rows.min() else 0, (rows.max() else 0) + 1)
+}
+
+// Calls `visit` with each `tile_y` in `south..north`, and the runs there that `fill` would set.
+//
+// It works on one row of tiles at a time, since the crossings of every row at once could take far
+// more memory than the bitmap.
+fn each_band(rings: [List<GridPoint>], south: Int, north: Int, visit: fn(Int, [Run])) {
+  var waiting = sides_of(rings), sides = List<Side>(), runs = List<Run>()
+  waiting.sort_by_int(side => -side.edge.first_row())
+
   var windings = List.filled(rings.size, 0)
-  for base in 0..end_row by tile_side {
+  for tile_y in south..north {
+    base = tile_y * tile_side
     while waiting.last() is some(side) and side.edge.first_row() < base + tile_side {
       sides.push(side)
       _ = waiting.pop()
@@ -35,10 +75,8 @@ pub fn fill(rings: [List<GridPoint>]) -> Bitmap {
       find_runs(base + at, crossings, edit windings, edit runs)
     }
 
-    add_band(edit bitmap, base >> tile_shift, runs)
+    visit(tile_y, runs)
   }
-
-  bitmap
 }
 
 fn sides_of(rings: [List<GridPoint>]) -> List<Side> {
@@ -86,10 +124,10 @@ fn find_runs(row: Int, crossings: [Crossing], edit windings: [Int], edit runs: L
   }
 }
 
-// Adds runs that are all in one row of tiles.
-fn add_band(edit bitmap: Bitmap, tile_y: Int, runs: [Run]) {
-  west = runs.map(run => run.from >> tile_shift).min() else return
-  east = runs.map(run => (run.to - 1) >> tile_shift).max() else return
+// The runs have to be all in one row of tiles.
+fn stencils_of(tile_y: Int, runs: [Run]) -> List<Stencil> {
+  west = runs.map(run => run.from >> tile_shift).min() else return []
+  east = runs.map(run => (run.to - 1) >> tile_shift).max() else return []
   var stencils =
     List.filled_by(east + 1 - west, at => { Stencil { tile_x: west + at, tile_y, end: tile_side } })
 
@@ -101,5 +139,5 @@ fn add_band(edit bitmap: Bitmap, tile_y: Int, runs: [Run]) {
     }
   }
 
-  for edit stencil in stencils { _ = bitmap.add(edit stencil) }
+  stencils
 }

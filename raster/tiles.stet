@@ -40,16 +40,15 @@ spec fn Band.slot(self, tile_x: Int) -> u32 {
   if 0 <= tile_x - @first_x < @slots.size { @slots[tile_x - @first_x] } else { empty_slot }
 }
 
-spec fn slot_in(bands: [Band], place: Place) -> u32 {
-  if 0 <= place.y < bands.size { bands[place.y].slot(place.x) } else { empty_slot }
+// The rows of tiles from `first_y` northward.
+type Bands { first_y: Size, rows: List<Band> = [] }
+
+spec fn slot_in(bands: Bands, place: Place) -> u32 {
+  at = place.y - bands.first_y
+  if 0 <= at < bands.rows.size { bands.rows[at].slot(place.x) } else { empty_slot }
 }
 
-pub type Bitmap {
-  bands: List<Band>,
-  tiles: List<Tile>,
-  spare_slots: List<u32>,
-  pub readonly count: Int,
-}
+pub type Bitmap { bands: Bands, tiles: List<Tile>, spare_slots: List<u32>, pub readonly count: Int }
   // The count is the number of cells that are set.
   claim @count == all_cells().count(cell => @holds(cell))
   claim every place: Place {
@@ -85,7 +84,7 @@ pub spec fn Bitmap.is_within(self, other: Bitmap) -> Bool {
   }
 }
 
-spec fn tiles_hold(bands: [Band], tiles: [Tile], cell: Cell) -> Bool {
+spec fn tiles_hold(bands: Bands, tiles: [Tile], cell: Cell) -> Bool {
   slot = slot_in(bands, cell.place())
   slot < tiles.size and tiles[slot].holds(cell.tile_x(), cell.tile_y(), cell)
 }
@@ -102,12 +101,13 @@ pub inline fn bits_from(column: Int) -> u64 {
   if column >= tile_side { 0 } else { u64.max_value() <<% max(column, 0) }
 }
 
-pub fn Bitmap.new() -> Bitmap {
+// No cell can be added south of the row of tiles at `first_y`, and the rows there cost nothing.
+pub fn Bitmap.new(first_y: Size = 0) -> Bitmap {
   claim every cell: Cell { not result.holds(cell) }
 
   empty = Tile { rows: [0; tile_side], count: 0 }
   full = Tile { rows: [u64.max_value(); tile_side], count: tile_cells }
-  Bitmap { bands: [], tiles: [empty, full], spare_slots: [], count: 0 }
+  Bitmap { bands: Bands { first_y }, tiles: [empty, full], spare_slots: [], count: 0 }
 }
 
 pub fn Tile.is_full(self) -> Bool {
@@ -137,16 +137,22 @@ pub inline fn Bitmap.tile(self, tile_x: Int, tile_y: Int) -> read Tile {
 inline fn Bitmap.slot(self, tile_x: Int, tile_y: Int) -> u32 {
   claim result == slot_in(@bands, Place { x: tile_x, y: tile_y })
 
-  band = @bands.get(tile_y) else return empty_slot
+  band = @bands.rows.get(tile_y - @bands.first_y) else return empty_slot
   band.slots.get(tile_x - band.first_x) else empty_slot
 }
 
-// Every cell is in a row of tiles from 0 up to this.
-pub fn Bitmap.tile_rows(self) -> Int { @bands.size }
+// A range of `tile_y` that has every cell.
+pub fn Bitmap.tile_rows(self) -> (Int, Int) { (@bands.first_y, @bands.first_y + @bands.rows.size) }
+
+// A range of `tile_x` that has every cell in one of those rows.
+pub fn Bitmap.tile_span(self, tile_y: Int) -> (Int, Int) {
+  band = @bands.rows[tile_y - @bands.first_y]
+  (band.first_x, band.first_x + band.slots.size)
+}
 
 // The `tile_x` of each tile in a row that has any cells, from the west.
 pub fn Bitmap.tile_columns(self, tile_y: Int) -> List<Int> {
-  band = @bands[tile_y]
+  band = @bands.rows[tile_y - @bands.first_y]
   var columns = List<Int>()
   for at, slot in band.slots {
     if slot != empty_slot { columns.push(band.first_x + at) }
@@ -157,7 +163,7 @@ pub fn Bitmap.tile_columns(self, tile_y: Int) -> List<Int> {
 
 // The memory that's been allocated for tiles and for finding them.
 pub fn Bitmap.bytes(self) -> Int {
-  @tiles.size * (tile_cells / 8 + 8) + @bands.sum(band => band.slots.size * 4)
+  @tiles.size * (tile_cells / 8 + 8) + @bands.rows.sum(band => band.slots.size * 4)
 }
 
 // Sets the stencil's cells, and leaves in the stencil just those that were already set. Returns
@@ -224,7 +230,8 @@ inline fn Tile.add(edit self, edit stencil: Stencil) -> Bool {
 
 // Clears the cells that are in `other`. It visits only `other`'s tiles.
 pub fn Bitmap.remove(edit self, other: Bitmap) {
-  for tile_y in 0..other.tile_rows() {
+  (south, north) = other.tile_rows()
+  for tile_y in south..north {
     for tile_x in other.tile_columns(tile_y) {
       @remove_from_tile(tile_x, tile_y, other.tile(tile_x, tile_y))
     }
@@ -276,14 +283,15 @@ fn Bitmap.share(edit self, tile_x: Int, tile_y: Int, shared_slot: u32) {
   set_slot(edit @bands, tile_x, tile_y, shared_slot)
 }
 
-fn set_slot(edit bands: List<Band>, tile_x: Int, tile_y: Int, slot: u32) {
+fn set_slot(edit bands: Bands, tile_x: Int, tile_y: Int, slot: u32) {
   claim every place: Place {
     slot_in(bands, place)
       == if place == Place { x: tile_x, y: tile_y } { slot } else { slot_in(old bands, place) }
   }
 
-  if bands.size <= tile_y { bands.grow_to(tile_y + 1, Band {}) }
-  bands[tile_y].set(tile_x, slot)
+  at = tile_y - bands.first_y
+  if bands.rows.size <= at { bands.rows.grow_to(at + 1, Band {}) }
+  bands.rows[at].set(tile_x, slot)
 }
 
 fn Band.set(edit self, tile_x: Int, slot: u32) {

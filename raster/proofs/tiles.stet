@@ -1,7 +1,7 @@
 part of tiles
 
 // If just one tile has changed, the number of cells has changed as its count did.
-proof fn recount(bands: [Band], before: [Tile], after: [Tile], place: Place) {
+proof fn recount(bands: Bands, before: [Tile], after: [Tile], place: Place) {
   spec slot = slot_in(bands, place)
 
   require is_in_reach(place.x, place.y), slot < before.size, after.size == before.size
