@@ -290,6 +290,15 @@ fn Painter.verdicts(self, look: LookAhead) -> List<Verdict> {
   grounds.map(ground => verdict_on(ground, look))
 }
 
+// Takes the ground inside a ring of corners out of the field for good, as a hole would have. Any of
+// it that was treated leaves the totals too.
+pub fn Painter.mark_zone(edit self, corners: [Point]) fails Problem {
+  zone = @field.zone(corners)
+  @doubled.remove(zone)
+  @treated.remove(zone)
+  @field.cells.remove(zone)
+}
+
 // Says which sections should be on over the ground ahead.
 pub fn Painter.sections_wanted(self, look: LookAhead) -> List<Bool> fails Problem {
   // There's an answer for each section, from that section's own ground and the caller's limits.

@@ -35,6 +35,15 @@ pub fn Field.new(boundary: [Point], holes: [List<Point>] = [], cell_size: F64 = 
   Field { grid, cells }
 }
 
+// The field's cells that a hole with these corners would take in. It fails as `Field.new` would
+// with that hole.
+internal fn Field.zone(self, corners: [Point]) -> Bitmap fails Problem {
+  check_ring(corners)
+  zone = outline.fill_within(corners.map(corner => @grid.snap(corner)), @cells)
+  if zone.count == @cells.count { fail Problem.empty_field }
+  zone
+}
+
 fn check_ring(corners: [Point]) {
   if corners.size < 3 { fail Problem.too_few_corners }
   if not corners.all(corner => corner.is_finite()) { fail Problem.not_finite }

@@ -22,8 +22,8 @@ Problem is Shown {
     match self {
       :not_finite => "a position or a heading isn't a finite number"
       :bad_cell_size => "the cell size must be a positive number of metres"
-      :too_few_corners => "a boundary or a hole needs at least three corners"
-      :empty_field => "the field has no cells in it"
+      :too_few_corners => "a boundary, a hole or a zone needs at least three corners"
+      :empty_field => "the field would have no cells in it"
       :field_too_large => "the field is over 524,288 cells across, so it needs a larger cell size"
       :too_far => "a position is over 1,048,576 cells from the field's south-west corner"
       :bad_boom => "a boom needs 1 to 1,024 sections, each a positive number of metres wide"
