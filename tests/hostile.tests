@@ -42,6 +42,7 @@ type Call =
   | look(Number, Number, Percent, Percent)
   | list(Number)
   | read(Spot)
+  | mark(List<Spot>)
 
 fn make_call(edit painter: Painter, call: Call, cell_size: F64) {
   match call {
@@ -64,6 +65,7 @@ fn make_call(edit painter: Painter, call: Call, cell_size: F64) {
       _ = painter.doubled_patches(min_area.value(cell_size))
     }
     :read(spot) => _ = painter.treatment_at(spot.point(cell_size))
+    :mark(spots) => painter.mark_zone(spots.map(spot => spot.point(cell_size)))
   }
 }
 
@@ -89,6 +91,7 @@ type TimedCall =
   | master(Bool, Number)
   | drive(Spot, Number)
   | creep
+  | mark([Spot; 3])
 
 fn make_timed_call(
   edit painter: Painter,
@@ -120,6 +123,7 @@ fn make_timed_call(
     }
     :creep => commands =
       painter.drive_to(Pose { ..painter.pose, y: painter.pose.y + 2.0 * cell_size }, time)
+    :mark(spots) => painter.mark_zone(spots.map(spot => spot.point(cell_size)))
   }
 
   now = time
