@@ -293,6 +293,27 @@ fn Painter.verdicts(self, look: LookAhead) -> List<Verdict> {
 // Takes the ground inside a ring of corners out of the field for good, as a hole would have. Any of
 // it that was treated leaves the totals too.
 pub fn Painter.mark_zone(edit self, corners: [Point]) fails Problem {
+  claim succeeds == ((old @field).zone(corners) succeeds)
+  claim if fails { identical(self, old self) }
+
+  // The zone's cells are outside the field, and every other cell is as it was.
+  claim if succeeds {
+    (old @field).zone(corners) returns taken and every cell: Cell {
+      @treatment_of(cell) == if taken.holds(cell) { none } else { (old self).treatment_of(cell) }
+    }
+  }
+
+  // The field's total goes down by their number, and some of it is left.
+  claim if succeeds {
+    (old @field).zone(corners) returns taken
+      and @field.cells.count == (old @field).cells.count - taken.count
+      and @field.cells.count > 0
+  }
+
+  // Only the map changes, so the look-ahead covers the same ground, and timed driving goes on.
+  claim identical(@field.grid, (old @field).grid)
+  claim identical(self, Painter { ..old self, field: @field, treated: @treated, doubled: @doubled })
+
   zone = @field.zone(corners)
   @doubled.remove(zone)
   @treated.remove(zone)

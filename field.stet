@@ -38,6 +38,8 @@ pub fn Field.new(boundary: [Point], holes: [List<Point>] = [], cell_size: F64 = 
 // The field's cells that a hole with these corners would take in. It fails as `Field.new` would
 // with that hole.
 internal fn Field.zone(self, corners: [Point]) -> Bitmap fails Problem {
+  claim if succeeds { result.is_within(@cells) and result.count < @cells.count }
+
   check_ring(corners)
   zone = outline.fill_within(corners.map(corner => @grid.snap(corner)), @cells)
   if zone.count == @cells.count { fail Problem.empty_field }

@@ -26,14 +26,20 @@ pub fn fill(rings: [List<GridPoint>]) -> Bitmap {
 // Returns the cells of `within` that the ring winds around. It spends no time on the rest of
 // `within`, nor on ground beyond its bounds.
 pub fn fill_within(ring: [GridPoint], within: Bitmap) -> Bitmap {
+  claim result.is_within(within)
+
   (own, allowed) = (tile_rows_of(ring), within.tile_rows())
   (south, north) = (max(own.0, allowed.0), min(own.1, allowed.1))
   var bitmap = Bitmap.new(first_y: south)
   each_band([ring], south, north, (tile_y, runs) => {
+    invariant bitmap.is_within(within)
+
     (west, east) = within.tile_span(tile_y)
     clipped = runs.filter_map(run => run.between(west * tile_side, east * tile_side))
     var stencils = stencils_of(tile_y, clipped)
     for edit stencil in stencils {
+      invariant bitmap.is_within(within)
+
       stencil.clip_to(within)
       _ = bitmap.add(edit stencil)
     }

@@ -142,10 +142,20 @@ inline fn Bitmap.slot(self, tile_x: Int, tile_y: Int) -> u32 {
 }
 
 // A range of `tile_y` that has every cell.
-pub fn Bitmap.tile_rows(self) -> (Int, Int) { (@bands.first_y, @bands.first_y + @bands.rows.size) }
+pub fn Bitmap.tile_rows(self) -> (Int, Int) {
+  claim every cell: Cell {
+    if @holds(cell) { result.0 <= cell.tile_y() < result.1 }
+  }
+
+  (@bands.first_y, @bands.first_y + @bands.rows.size)
+}
 
 // A range of `tile_x` that has every cell in one of those rows.
 pub fn Bitmap.tile_span(self, tile_y: Int) -> (Int, Int) {
+  claim every cell: Cell {
+    if @holds(cell) and cell.tile_y() == tile_y { result.0 <= cell.tile_x() < result.1 }
+  }
+
   band = @bands.rows[tile_y - @bands.first_y]
   (band.first_x, band.first_x + band.slots.size)
 }
@@ -230,26 +240,51 @@ inline fn Tile.add(edit self, edit stencil: Stencil) -> Bool {
 
 // Clears the cells that are in `other`. It visits only `other`'s tiles.
 pub fn Bitmap.remove(edit self, other: Bitmap) {
+  claim every cell: Cell {
+    @holds(cell) == ((old self).holds(cell) and not other.holds(cell))
+  }
+
   (south, north) = other.tile_rows()
   for tile_y in south..north {
-    for tile_x in other.tile_columns(tile_y) {
+    invariant every cell: Cell {
+      is_done = other.holds(cell) and cell.tile_y() < tile_y
+      @holds(cell) == ((old self).holds(cell) and not is_done)
+    }
+
+    (west, east) = other.tile_span(tile_y)
+    for tile_x in west..east {
+      invariant every cell: Cell {
+        is_done = other.holds(cell) and cell.is_before(tile_x, tile_y)
+        @holds(cell) == ((old self).holds(cell) and not is_done)
+      }
+
       @remove_from_tile(tile_x, tile_y, other.tile(tile_x, tile_y))
     }
   }
 }
 
 fn Bitmap.remove_from_tile(edit self, tile_x: Int, tile_y: Int, cells: Tile) {
+  claim every cell: Cell {
+    @holds(cell) == ((old self).holds(cell) and not cells.holds(tile_x, tile_y, cell))
+  }
+
   var slot = @slot(tile_x, tile_y)
-  if slot == empty_slot { return }
+  proof count_bounds_rows(cells)
+  if slot == empty_slot or cells.count == 0 { return }
   if slot == full_slot { slot = @allocate(tile_x, tile_y) }
 
+  spec tiles_before = @tiles
   before = @tiles[slot].count
   @tiles[slot].remove(cells)
   @count += @tiles[slot].count - before
+  proof recount(@bands, tiles_before, @tiles, Place { x: tile_x, y: tile_y })
+  proof count_bounds_rows(@tiles[slot])
   if @tiles[slot].count == 0 { @share(tile_x, tile_y, empty_slot) }
 }
 
 fn Tile.remove(edit self, other: Tile) {
+  claim every row in 0..tile_side { @rows[row] == ((old @rows)[row] & ~other.rows[row]) }
+
   for row in 0..tile_side { @rows[row] &= ~other.rows[row] }
   @count = @rows.sum(word => word.count_ones())
 }
