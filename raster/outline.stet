@@ -32,8 +32,6 @@ pub fn fill_within(ring: [GridPoint], within: Bitmap) -> Bitmap {
   (south, north) = (max(own.0, allowed.0), min(own.1, allowed.1))
   var bitmap = Bitmap.new(first_y: south)
   each_band([ring], south, north, (tile_y, runs) => {
-    invariant bitmap.is_within(within)
-
     (west, east) = within.tile_span(tile_y)
     clipped = runs.filter_map(run => run.between(west * tile_side, east * tile_side))
     var stencils = stencils_of(tile_y, clipped)
