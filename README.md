@@ -40,6 +40,7 @@ Positions are metres east and north on a flat map, such as a UTM zone. A pose is
 | `jump_to(pose)` | Moves without painting, as after losing the signal. |
 | `sections_wanted(look)` | Says which sections should be on. |
 | `ground_ahead(look)` | Gives the counts of cells behind that answer. |
+| `mark_zone(corners)` | Marks a no-spread zone, which is outside the field from then on. |
 | `begin_timed(pose, time, timing)` | Jumps there and begins timed driving, with every gate shut and the master switch off. `move_to` and `jump_to` end it. |
 | `drive_to(pose, time)` | Paints what the gates really spread on the way, and returns each section's command. |
 | `set_master(is_on, time)` | Off commands every section off at that time, so shut the gates then. On lets the next pose command them. |
@@ -53,6 +54,32 @@ A `LookAhead` covers `length` metres, starting `skip` metres ahead, along the cu
 Bad input fails with a `Problem`, and changes nothing. There's one exception: a limit is a `Percent`, so one outside 0 to 100 panics where you build the `LookAhead`. Check a number from outside with `Percent.of(n)`.
 
 So that the arithmetic is exact, a field can be 524,288 cells across (52 km at 10 cm), and the boom and the ground ahead have to stay within twice that of its south-west corner.
+
+## No-spread zones
+Mark a wet patch or a nest at any point in a job, timed or not.
+
+```stet
+import farm/coverage { Boom, Field, LookAhead, Painter, Point, Pose }
+
+fn ring(corners: [(F64, F64)]) -> List<Point> { corners.map(((x, y)) => Point { x, y }) }
+
+fn main() {
+  field = Field.new(ring([(0.0, 0.0), (24.0, 0.0), (24.0, 100.0), (0.0, 100.0)]))
+  var painter = Painter.new(field, Boom.even(24.0, 4), Pose { x: 12.0, y: 0.0, heading: 0.0 })
+  painter.move_to(Pose { x: 12.0, y: 50.0, heading: 0.0 }, [true; 4])
+
+  // There's a wet patch just ahead, on the right.
+  painter.mark_zone(ring([(12.0, 50.0), (30.0, 50.0), (30.0, 60.0), (12.0, 60.0)]))
+  Console.print("{painter.sections_wanted(LookAhead { length: 1.0 })}")
+  Console.print("{painter.area_of(painter.totals().field).round()} m2")
+}
+```
+
+That prints `[true, true, false, false]` and `2280 m2`.
+
+A zone takes in the same cells as a hole with those corners, and may overlap holes, other zones and the boundary, or miss the field altogether. Its corners are refused as a hole's are, and it fails with `empty_field` if it would leave no cell. It can't be taken back.
+
+**Ground in a zone that was already spread leaves the report too,** so read `totals()` first if you need a record of it. In timed driving the next pose sees the zone, but a gate still takes its shutting delay. What it spreads in a zone that was marked too late isn't recorded.
 
 ## Timed driving
 Give each pose with its time in seconds, and send the answer to the gates. Every report works as in an untimed job.
@@ -116,7 +143,7 @@ Enough jitter still switches sections off, since an end of the boom swings back 
 The last column is for the first 2 m after the start, a jump or a change of direction, where there's less to measure over. Neither covers the 3 m after a turn or the 50 cm after a change of direction, while the course is still catching up. These were measured with true positions, from standing still to a `length` apart, with 10 cm cells, 12 and 72 sections and both limits at 50, and then rounded down. With more jitter than that, smooth the headings first. For timed driving, use the rows with no skip.
 
 ## Speed
-Cells are bits in tiles of 64 by 64, and a tile has memory of its own only while it's partly set. bench/main.stet spreads 1,000 hectares, a billion cells, with a 36 m boom of 12 sections. On one core of a Xeon server, a look-ahead and a move together take 4 to 7 microseconds, the tiles take under 40 MB, and listing the patches takes under 0.1 s. A timed pose takes about 25 microseconds with the delays above, in the tenth hour as in the first. It makes two look-aheads for each pose that comes in the difference between the delays, up to about 2,000, which take 0.2 s with 1,024 sections. The largest field allowed takes about 20 s to lay out, 30 s to list and 500 MB. Laying out a field also takes up to 5 kB for each corner, and only memory limits the number of corners or of partly set tiles.
+Cells are bits in tiles of 64 by 64, and a tile has memory of its own only while it's partly set. bench/main.stet spreads 1,000 hectares, a billion cells, with a 36 m boom of 12 sections. On one core of a Xeon server, a look-ahead and a move together take 4 to 7 microseconds, the tiles take under 40 MB, and listing the patches takes under 0.1 s. A timed pose takes about 25 microseconds with the delays above, in the tenth hour as in the first. It makes two look-aheads for each pose that comes in the difference between the delays, up to about 2,000, which take 0.2 s with 1,024 sections. A zone of 5 m by 5 m takes about 4 microseconds to mark, in a field of any size. Now and then the list of tiles has to grow, in a move or for a zone, which took under 5 ms with 260 MB of tiles. The largest field allowed takes about 20 s to lay out, 30 s to list, 15 s to cover with a zone, and 600 MB. Laying out a field also takes up to 5 kB for each corner, and only memory limits the number of corners or of partly set tiles.
 
 ## What's proved
 The proofs start from the field's cells, and from the corners of the strips once they've been rounded to 1024ths of a cell. A strip covers a cell if the cell's centre is inside it by the even-odd rule. They're about calls that return.
@@ -141,6 +168,11 @@ The proofs start from the field's cells, and from the corners of the strips once
 - `sections_wanted` has a section on exactly when, by those counts, neither limit is exceeded and some of the ground is in the field.
 - So it's on if all of those cells, and the one that would stand for them, are untreated cells of the field. It's off if none of them is, unless `treated_limit` is 100.
 
+**Zones** (coverage.stet, field.stet, down to the tiles' bits)
+- Marking a zone takes the cells that were found for it out of the field, treated or not, and changes no other cell. So the totals and the look-ahead count them as outside. Finding those cells from the corners is only tested.
+- The field's total goes down by their number, and never to 0.
+- It leaves the boom, its course and timed driving as they were, and a zone that's refused changes nothing. Which zones are refused is only tested.
+
 **Timed driving** (coverage.stet, machine/drive.stet, machine/gate.stet)
 - A gate that's commanded on and then off spreads from the opening delay after the one until the shutting delay after the other, and its earlier spells are kept.
 - A move is cut into legs that lead from the last timed pose to the new one, each from the very pose where the one before ended. No gate starts or stops spreading within a leg. Each cell of the field is treated once more for each strip that covers it in each leg, of the sections that were spreading then. Where the cuts fall on the ground, and that the gates get the right delays and times, are only tested.
@@ -155,7 +187,9 @@ The proofs start from the field's cells, and from the corners of the strips once
 - Timed painting, by that same model with random delays, jumps and switching, and which poses are jumps or false fixes.
 - Which timed commands are given. Random straight passes start and stop within one move of an instant gate, and don't flicker with 2 cm of noise. Over short stretches, no series of commands does less harm, for all ground that fits in one view with delays up to two moves apart.
 - A boundary and its holes fill the same cells as a plain winding test, and a tangled one keeps within its memory.
+- A zone takes the same cells as that winding test, and is refused as a hole would be. Random jobs with zones marked on the way look ahead, paint and report exactly as they do with holes from the start. On a straight timed pass, the commands are the same too, if the zone is marked before it comes into view.
 - Patches are those that a flood fill finds, they add up to the totals, and they're listed in order and left out by area as described.
 - That no input stops the program, by generated calls with NaNs, infinities and extreme sizes. Indexes and overflow that aren't proved safe are checked at run time.
 - test/timed_day.sh checks the totals of ten hours of timed driving, and prints the time for each pose.
-- test/widest_field.sh runs the optimized package on a field that spans the whole size allowed. slow/largest_field.stet fills that whole square, and is run by hand.
+- test/zones.sh times small zones in a small field and in three large ones, and fails if they typically take over five times as long in a large one.
+- test/widest_field.sh runs the optimized package on a field that spans the whole size allowed. slow/largest_field.stet fills that whole square and marks zones in it, and is run by hand.
