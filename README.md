@@ -146,38 +146,42 @@ The last column is for the first 2 m after the start, a jump or a change of dire
 Cells are bits in tiles of 64 by 64, and a tile has memory of its own only while it's partly set. bench/main.stet spreads 1,000 hectares, a billion cells, with a 36 m boom of 12 sections. On one core of a Xeon server, a look-ahead and a move together take 4 to 7 microseconds, the tiles take under 40 MB, and listing the patches takes under 0.1 s. A timed pose takes about 25 microseconds with the delays above, in the tenth hour as in the first. It makes two look-aheads for each pose that comes in the difference between the delays, up to about 2,000, which take 0.2 s with 1,024 sections. A zone of 5 m by 5 m takes about 4 microseconds to mark, in a field of any size. Now and then the list of tiles has to grow, in a move or for a zone, which took under 5 ms with 260 MB of tiles. The largest field allowed takes about 20 s to lay out, 30 s to list, 15 s to cover with a zone, and 600 MB. Laying out a field also takes up to 5 kB for each corner, and only memory limits the number of corners or of partly set tiles.
 
 ## What's proved
-The proofs start from the field's cells, and from the corners of the strips once they've been rounded to 1024ths of a cell. A strip covers a cell if the cell's centre is inside it by the even-odd rule. They're about calls that return.
+A strip is the four-cornered piece of ground that a section sweeps in a move, or in part of one. It covers a cell if the cell's centre is inside it, by the even-odd rule.
+
+The proofs start from the field's cells, and from the strips' corners once they've been rounded to 1024ths of a cell. Working those out from boundaries and poses is only tested. The proofs don't show that a call finishes without a panic, or that good input is accepted. Which inputs are refused is only tested, unless a rule below says otherwise.
 
 **Seams** (raster/seams.stet, machine/boom.stet)
-- A strip shares the exact corners of each side with the strip beyond that side, within a move and from one move to the next.
+- A strip shares the exact corners of each side with the strip beyond that side, within a move and from one `move_to` to the next.
 - No gap: each cell inside the outline of two strips that share a side is in exactly one of them, even if its centre is on the seam.
-- No false overlap: two strips that lie on opposite sides of a line, such as their seam, have no cell in common. That says nothing of strips that are twisted or fold back, as in a tight turn, which are only tested.
+- No false overlap: two strips that lie on opposite sides of a line, such as their seam, have no cell in common. That a drive's strips do lie that way is only tested, and so are strips that twist or fold back, as in a tight turn.
 
 **Painting** (coverage.stet, down to the edges' crossings and the tiles' bits)
-- A new job has nothing treated. A move treats each cell of the field once more for each strip that covers it, of the sections that are on, and changes no other cell. Twice and more aren't told apart.
-- A `move_to` or `jump_to` that's refused changes nothing, and `jump_to` paints nothing. A move with the wrong number of sections is refused. `Painter.new`, `move_to` and `jump_to` all put a pose to the same check, but which poses pass it is only tested.
+- A new job has nothing treated. `move_to` treats each cell of the field once more for each strip that covers it, counting only the sections that are on, and changes no other cell. Twice and more aren't told apart.
+- A `move_to` or `jump_to` that's refused changes nothing, and `jump_to` paints nothing. A move with the wrong number of sections is refused. `Painter.new`, `move_to` and `jump_to` all put a pose to the same check.
 - A boom has as many sections as were asked for, from 1 to 1,024.
 
 **Totals**
 - Treated cells lie within the field, and doubled ones within the treated.
 - Each total is the number of cells that the map shows that way, so none is negative, and the three add up to the field's. `treatment_at` reads that same map. Finding the cell under its point is only tested.
 
-**Switching**
-- `ground_ahead` adds up the exact numbers of untreated, treated and outside cells in each of a section's strips ahead, so a cell that's in two of them counts twice. If they cover no cell, it counts one that stands for them.
-- With no skip, those strips start at the very corners where the last move ended. Where they go from there, and which cell stands for them, are only tested.
+**Switching** (`ground_ahead` and `sections_wanted`, not the timed commands)
+- `ground_ahead` adds up the exact numbers of untreated, treated and outside cells in each of a section's strips ahead, so a cell that's in two of them counts twice. If the strips are too thin to cover a cell, it counts one stand-in cell.
+- With no skip, those strips start at the very corners where the last move ended. Where they go from there, and which cell stands in, are only tested.
 - `sections_wanted` has a section on exactly when, by those counts, neither limit is exceeded and some of the ground is in the field.
-- So it's on if all of those cells, and the one that would stand for them, are untreated cells of the field. It's off if none of them is, unless `treated_limit` is 100.
+- So a section is on if all the cells ahead of it, and the stand-in, are untreated cells of the field. It's off if none of them is, unless `treated_limit` is 100.
 
 **Zones** (coverage.stet, field.stet, down to the tiles' bits)
-- Marking a zone takes the cells that were found for it out of the field, treated or not, and changes no other cell. So the totals and the look-ahead count them as outside. Finding those cells from the corners is only tested.
+- Marking a zone takes the cells that were found for it out of the field, treated or not, and changes no other cell. Finding those cells from the corners is only tested.
+- Those cells are then in no total, and the look-ahead counts them as outside the field. That switches a section off only as the limits say, so a small zone can still be spread over.
 - The field's total goes down by their number, and never to 0.
-- It leaves the boom, its course and timed driving as they were, and a zone that's refused changes nothing. Which zones are refused is only tested.
+- Marking a zone leaves the boom, its course and timed driving as they were, and a zone that's refused changes nothing.
 
 **Timed driving** (coverage.stet, machine/drive.stet, machine/gate.stet)
-- A gate that's commanded on and then off spreads from the opening delay after the one until the shutting delay after the other, and its earlier spells are kept.
-- A move is cut into legs that lead from the last timed pose to the new one, each from the very pose where the one before ended. No gate starts or stops spreading within a leg. Each cell of the field is treated once more for each strip that covers it in each leg, of the sections that were spreading then. Where the cuts fall on the ground, and that the gates get the right delays and times, are only tested.
-- With the master switch off, `drive_to` commands no section on. Nor does it after a move that finds the machine standing. Measuring the speed is only tested.
-- A jump paints nothing and repeats the last commands. `begin_timed` and `set_master` paint nothing.
+- A gate that's commanded on and then off spreads from the opening delay after the first command until the shutting delay after the second. A later command takes none of that away.
+- A move is cut into legs, each starting where the one before ended, and no gate starts or stops spreading within a leg. Each cell of the field is treated once more for each of a leg's strips that covers it, counting only the sections that were spreading then.
+- **Those two don't prove that the map shows what was really spread.** It's only tested that a move starts from the last timed pose, that the legs and their strips lie on the right ground, and that the gates are given the right delays and times, and the same commands that `drive_to` returns.
+- With the master switch off, `drive_to` commands no section on. Nor does it after a move that finds the machine standing. Measuring the speed, and which commands are given otherwise, are only tested.
+- A jump paints nothing and repeats the last commands, even if the machine has stopped. `begin_timed` and `set_master` paint nothing.
 - A `begin_timed`, `set_master` or `drive_to` that's refused changes nothing, the gates included.
 
 ## What's only tested
