@@ -1,7 +1,7 @@
 # Notes
 
 ## Open questions about the spec
-- **What becomes of ground in a zone that was already treated?** The ticket has the untreated count go down by all of the field's cells in a zone, but if some were treated, that would break rule 4. So each count goes down by its own cells in the zone, and the job no longer shows that they were spread or doubled. Should it keep a record of that?
+None.
 
 ## Rules that must always hold
 1. Consecutive strips, and the strips of neighbouring sections, meet with no gap and no false overlap, beyond the rounding that's described below.
@@ -41,6 +41,7 @@
 
 ## Other rules of no-spread zones
 - A zone takes in the same cells as a hole with its corners would, and may overlap holes, other zones and the boundary. From then on that ground is outside the field, so it's in no total and no patch, and the rules about painting don't cover it.
+- Treated ground in a zone leaves the totals. Each count goes down by its own cells there, and no record is kept.
 - A zone with none of the field's cells in it is accepted, and changes nothing. A zone can't be taken back.
 - Corners are refused as a hole's are, and a zone that would leave no cell is refused with `empty_field`.
 - Marking a zone doesn't move the boom, restart the course or end timed driving. It gives no command itself, and the next look-ahead or pose sees it.
