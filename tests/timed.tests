@@ -59,6 +59,15 @@ pub fn switched_on(
   painter
 }
 
+// The job just after its pose at a tick, with the master switch on and every section on throughout.
+pub fn spreading_until(tick: Int) -> Painter {
+  var painter = timed_job(slow_opening)
+  painter.set_master(true, 0.0)
+  answers = go_north(edit painter, 1, tick)
+  expect answers.all(answer => answer == all_on)
+  painter
+}
+
 // The runs of cells that are treated one way along a line to the north, in tenths of a metre.
 pub fn runs(painter: Painter, wanted: Treatment, x: F64 = 51.55) -> List<(Int, Int)> {
   var found = List<(Int, Int)>(), start = 0

@@ -2,8 +2,8 @@
 import coverage { LookAhead, Painter, Timing }
 import ./driving { pose, wide_job }
 import ./timed {
-  all_off, all_on, go_north, northward, once_and_repeated, runs, slow_opening, switched_on,
-  timed_job,
+  all_off, all_on, go_north, northward, once_and_repeated, runs, slow_opening, spreading_until,
+  switched_on, timed_job,
 }
 
 // Drives on from a tick until 14 s, with the master switch going off at 10.02 s.
@@ -76,6 +76,31 @@ test "a time has to be finite and not go back, though the master switch may shar
   expect painter.drive_to(northward(20), 1.95) == all_on
   painter.set_master(false, 1.95)
   expect painter.begin_timed(northward(0), F64.nan(), slow_opening) fails :bad_time
+}
+
+test "switching off with a bad time counts as switching off at the last good one" {
+  time = each(9.99, -5.0, F64.nan(), F64.infinity(), -F64.infinity())
+  var painter = spreading_until(100)
+  painter.set_master(false, time)
+  expect painter.set_master(true, time) fails :bad_time
+  answers = go_north(edit painter, 101, 140)
+  expect answers.all(answer => answer == all_off)
+  expect runs(painter, :once) == [(167, 623)]
+  expect once_and_repeated(painter) == (164_160, 0)
+}
+
+test "that last good time may be the master switch's own" {
+  var painter = spreading_until(100)
+  painter.set_master(true, 10.08)
+  painter.set_master(false, 10.02)
+  _ = go_north(edit painter, 101, 140)
+  expect runs(painter, :once) == [(167, 627)]
+}
+
+test "switching off works after a false time far ahead" {
+  var painter = spreading_until(100)
+  _ = painter.drive_to(northward(101), 1000.0)
+  expect painter.set_master(false, 10.2) succeeds
 }
 
 test "beginning again is the way out after a false time far ahead" {
