@@ -178,6 +178,11 @@ pub fn Painter.set_master(edit self, is_on: Bool, time: F64) fails Problem {
   claim if fails { identical(self, old self) } else { @drive?.is_master_on == is_on }
   claim identical(@treated, old @treated) and identical(@doubled, old @doubled)
 
+  // In timed driving, switching off always works, and leaves no section commanded on.
+  claim if not is_on and old @drive is not none {
+    succeeds and @drive is some(now) and not now.commands().has(true)
+  }
+
   edit drive = @drive else fail Problem.not_timed
   drive.set_master(is_on, time)
 }
