@@ -15,7 +15,7 @@ None.
 9. The map depends only on the poses and the sections that were spreading, and not on the course.
 10. Driving or standing for hours, timed or not, takes no more memory beyond the map, and no more time for each pose.
 11. In timed driving, the map shows exactly the ground that each section swept while it was really spreading, with no gap or false overlap where a gate changes during a move.
-12. With the master switch off, or the machine standing, no section is commanded on.
+12. In timed driving, switching off always works. With the master switch off, or the machine standing, no section is commanded on.
 13. Once a zone is marked, the look-ahead sees it just as it would a hole that was there from the start.
 14. Marking a zone changes no cell outside it, and a zone that's refused changes nothing.
 
@@ -59,4 +59,4 @@ None.
 - Ground ahead that leaves the grid's range counts as outside the field, and its pose is accepted. A length that leaves it from the first pose is refused.
 - Speed is that of the boom's middle, in a straight line, over the last second or what there is of it. Under 0.25 m/s the machine is standing, as it is in a turn on the spot about its middle.
 - A pose more than the longest gap after the last is a jump, which paints nothing and repeats the last commands. One beyond the grid's range is refused with `too_far`. Any other pose is a false fix if it's beyond the top speed's reach. Those two limits and the 0.25 m/s allow for the rounding of the numbers given.
-- A time that isn't finite or is earlier than the last accepted one is refused, and so is a pose at the last pose's time. A pose and the master switch may share a time.
+- A time that isn't finite or is earlier than the last accepted one is refused, and so is a pose at the last pose's time. But switching off with such a time is accepted, and counts as given at the last accepted one. A pose and the master switch may share a time.

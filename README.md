@@ -43,7 +43,7 @@ Positions are metres east and north on a flat map, such as a UTM zone. A pose is
 | `mark_zone(corners)` | Marks a no-spread zone, which is outside the field from then on. |
 | `begin_timed(pose, time, timing)` | Jumps there and begins timed driving, with every gate shut and the master switch off. `move_to` and `jump_to` end it. |
 | `drive_to(pose, time)` | Paints what the gates really spread on the way, and returns each section's command. |
-| `set_master(is_on, time)` | Off commands every section off at that time, so shut the gates then. On lets the next pose command them. |
+| `set_master(is_on, time)` | Off commands every section off at that time, so shut the gates then. In timed driving it's never refused: a time that goes back or isn't finite counts as the last accepted one. On lets the next pose command them. |
 | `totals()`, `area_of(cells)` | Counts untreated, once-treated and repeatedly treated cells, and converts a count to square metres. |
 | `missed_patches(min_area)`, `doubled_patches(min_area)` | Lists connected patches, largest first, each with its area, its bounds and a point inside it. |
 | `treatment_at(point)` | Reads one cell, as for drawing a map. |
@@ -124,9 +124,9 @@ Each delay is from 0 to 10 s, and each command comes early by its own, at the sp
 
 **Moving off from standing misses ground.** Under 0.25 m/s every section is commanded off. They're commanded on once the last second's poses span 25 cm, and spread an opening delay later. All the ground that's covered until then is missed: 6.7 m for a machine that leaves at once at 5 m/s with the settings above, and less if it pulls away gently. To miss none, back up over treated ground first.
 
-**A bad signal.** A pose more than `longest_gap` after the last is a jump, which paints nothing and repeats the last commands. Any other fails with `false_fix` if it's too far for `top_speed`. A time that goes back or isn't finite fails with `bad_time`, as does a second pose at one time. After either, carry on with the next pose. A jump beyond the grid's range fails with `too_far`.
+**A bad signal.** A pose more than `longest_gap` after the last is a jump, which paints nothing and repeats the last commands. Any other fails with `false_fix` if it's too far for `top_speed`. A time that goes back or isn't finite fails with `bad_time`, except in switching off, and so does a second pose at one time. After either, carry on with the next pose. A jump beyond the grid's range fails with `too_far`.
 
-**A false time far ahead** is accepted as a jump, and then every true time fails with `bad_time`, even in `set_master`. The way out is to call `begin_timed` again, which starts a new clock and keeps the map. It takes every gate to be shut and the master switch to be off, so shut the gates, and then switch it on again.
+**A false time far ahead** is accepted as a jump, and then every true time fails with `bad_time`, except in switching off. The way out is to call `begin_timed` again, which starts a new clock and keeps the map. It takes every gate to be shut and the master switch to be off, so shut the gates, and then switch it on again.
 
 ## Jitter in the heading
 The curve ahead is measured over the last 2 m, so that jitter doesn't read as a turn. The price is that it takes up to 3 m to catch up when a turn starts or ends. A change between forward and reverse is noticed within 50 cm.
@@ -180,6 +180,7 @@ The proofs start from the field's cells, and from the strips' corners once they'
 - A gate that's commanded on and then off spreads from the opening delay after the first command until the shutting delay after the second. A later command takes none of that away.
 - A move is cut into legs, each starting where the one before ended, and no gate starts or stops spreading within a leg. Each cell of the field is treated once more for each of a leg's strips that covers it, counting only the sections that were spreading then.
 - **Those two don't prove that the map shows what was really spread.** It's only tested that a move starts from the last timed pose, that the legs and their strips lie on the right ground, and that the gates are given the right delays and times, and the same commands that `drive_to` returns.
+- Switching off is accepted whatever its time, and leaves no section commanded on.
 - With the master switch off, `drive_to` commands no section on. Nor does it after a move that finds the machine standing. Measuring the speed, and which commands are given otherwise, are only tested.
 - A jump paints nothing and repeats the last commands, even if the machine has stopped. `begin_timed` and `set_master` paint nothing.
 - A `begin_timed`, `set_master` or `drive_to` that's refused changes nothing, the gates included.

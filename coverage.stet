@@ -174,6 +174,7 @@ pub fn Painter.begin_timed(edit self, pose: Pose, time: F64, timing: Timing) fai
 }
 
 // Off commands every section off at `time`, and keeps them off. On lets the next pose command them.
+// If `time` goes back or isn't finite, on is refused, and off counts from the last accepted time.
 pub fn Painter.set_master(edit self, is_on: Bool, time: F64) fails Problem {
   claim if fails { identical(self, old self) } else { @drive?.is_master_on == is_on }
   claim identical(@treated, old @treated) and identical(@doubled, old @doubled)

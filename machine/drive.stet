@@ -72,26 +72,25 @@ pub fn Drive.look(self, skip: F64) -> LookAhead {
 }
 
 pub fn Drive.set_master(edit self, is_on: Bool, time: F64) {
-  claim succeeds == (time.is_finite() and time >= old @time)
-  claim if fails { identical(self, old self) } else { @is_master_on == is_on }
+  spec is_good = time.is_finite() and time >= old @time
 
-  @check_time(time)
+  claim succeeds == (is_good or not is_on)
+  claim if fails { identical(self, old self) } else { @is_master_on == is_on }
+  claim identical(@time, if is_good { time } else { old @time })
+
+  if @is_good_time(time) { @time = time } else if is_on { fail Problem.bad_time }
   if not is_on {
-    for edit gate in @gates { gate.command(false, time) }
+    for edit gate in @gates { gate.command(false, @time) }
   }
 
   @is_master_on = is_on
-  @time = time
 }
 
-fn Drive.check_time(self, time: F64) {
-  if not (time.is_finite() and time >= @time) { fail Problem.bad_time }
-}
+fn Drive.is_good_time(self, time: F64) -> Bool { time.is_finite() and time >= @time }
 
 // Fails unless `fix` can be the next one, as a move or as a jump.
 pub fn Drive.check(self, fix: Fix) {
-  @check_time(fix.time)
-  if fix.time == @speedometer.latest.time { fail Problem.bad_time }
+  if not @is_good_time(fix.time) or fix.time == @speedometer.latest.time { fail Problem.bad_time }
   if not fix.pose.is_finite() { fail Problem.not_finite }
   if not @is_jump(fix) and fix.is_faster_than(@timing.top_speed, @speedometer.latest) {
     fail Problem.false_fix

@@ -70,7 +70,7 @@ test "a time has to be finite and not go back, though the master switch may shar
   var painter = switched_on(slow_opening)
   for time in [1.92, F64.nan(), F64.infinity(), -F64.infinity()] {
     expect painter.drive_to(northward(19), time) fails :bad_time
-    expect painter.set_master(false, time) fails :bad_time
+    expect painter.set_master(true, time) fails :bad_time
   }
 
   expect painter.drive_to(northward(20), 1.95) == all_on
