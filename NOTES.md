@@ -6,7 +6,7 @@ None.
 ## Rules that must always hold
 1. Consecutive strips, and the strips of neighbouring sections, meet with no gap and no false overlap, beyond the rounding that's described below.
 2. All the ground that a section sweeps while it's on is painted, even in a tight turn, and no other ground is.
-3. A section switches off when the treated share of the ground ahead exceeds the chosen limit. It stays on over fresh ground inside the field. In timed driving, that gives way to rule 12, and to the rule for stretches that are too short for the delays.
+3. A section switches off when the treated share of the ground ahead exceeds the chosen limit. It stays on over fresh ground inside the field. In timed driving, that gives way to rule 12, to the wait for the first 25 cm, and to the rule for stretches that are too short for the delays.
 4. Untreated, once-treated and repeatedly treated cells always add up to the field's total, and each count agrees with the map.
 5. Every missed or doubled cell is reported in exactly one patch.
 6. Bad input fails with a `Problem`, and a call that's refused changes nothing, including the commands that are still taking effect. The exception is a `Percent` out of range, which panics where the caller makes it.
@@ -15,7 +15,7 @@ None.
 9. The map depends only on the poses and the sections that were spreading, and not on the course.
 10. Driving or standing for hours, timed or not, takes no more memory beyond the map, and no more time for each pose.
 11. In timed driving, the map shows exactly the ground that each section swept while it was really spreading, with no gap or false overlap where a gate changes during a move.
-12. In timed driving, switching off always works. With the master switch off, or the machine standing, no section is commanded on.
+12. In timed driving, switching off always works. With the master switch off, or the machine standing, no section is commanded on, however far apart the poses come.
 13. Once a zone is marked, the look-ahead sees it just as it would a hole that was there from the start.
 14. Marking a zone changes no cell outside it, and a zone that's refused changes nothing.
 
@@ -58,5 +58,9 @@ None.
 - Speed times a delay is a look-ahead distance like any other, so on a radius of under 2 m the commands aren't early enough.
 - Ground ahead that leaves the grid's range counts as outside the field, and its pose is accepted. A length that leaves it from the first pose is refused.
 - Speed is that of the boom's middle, in a straight line, over the last second or what there is of it. Under 0.25 m/s the machine is standing, as it is in a turn on the spot about its middle.
-- A pose more than the longest gap after the last is a jump, which paints nothing and repeats the last commands. One beyond the grid's range is refused with `too_far`. Any other pose is a false fix if it's beyond the top speed's reach. Those two limits and the 0.25 m/s allow for the rounding of the numbers given.
+- A pose more than the longest gap after the last is a jump, which paints nothing. One beyond the grid's range is refused with `too_far`.
+- A jump's speed is the straight line from the last accepted pose, over the time between them. Under 0.25 m/s it commands every section off at its own time, and otherwise it repeats the last commands.
+- After the beginning or a jump, no section that's off is commanded on until the boom's middle has first got 25 cm from that pose, with the master switch on or off. Sections that are on are judged as usual.
+- A pose that isn't a jump is a false fix if it's beyond the top speed's reach.
+- The limits on gaps, standing, that wait and false fixes allow for the rounding of the numbers given.
 - A time that isn't finite or is earlier than the last accepted one is refused, and so is a pose at the last pose's time. But switching off with such a time is accepted, and counts as given at the last accepted one. A pose and the master switch may share a time.

@@ -122,9 +122,9 @@ Each delay is from 0 to 10 s, and each command comes early by its own, at the sp
 
 **Short stretches.** A gate that's slower to open can't leave a gap shorter than the difference between its delays plus one move, which is 4.4 m above. So it doubles a narrower band, and misses some ground beside a narrower ditch. A gate that's slower to shut can't spread for less than that, so it doubles some ground beside a sliver of fresh ground, and misses the sliver only if there's no room for that inside the field.
 
-**Moving off from standing misses ground.** Under 0.25 m/s every section is commanded off. They're commanded on once the last second's poses span 25 cm, and spread an opening delay later. All the ground that's covered until then is missed: 6.7 m for a machine that leaves at once at 5 m/s with the settings above, and less if it pulls away gently. To miss none, back up over treated ground first.
+**Moving off from standing misses ground.** Under 0.25 m/s every section is commanded off. They're commanded on once the last second's poses span 25 cm, and spread an opening delay later. After `begin_timed` or a jump, a section that's off waits until the boom's middle has first got 25 cm from that pose. All the ground that's covered before it spreads is missed: 6.7 m for a machine that leaves at once at 5 m/s with the settings above, and less if it pulls away gently. To miss none, back up over treated ground first.
 
-**A bad signal.** A pose more than `longest_gap` after the last is a jump, which paints nothing and repeats the last commands. Any other fails with `false_fix` if it's too far for `top_speed`. A time that goes back or isn't finite fails with `bad_time`, except in switching off, and so does a second pose at one time. After either, carry on with the next pose. A jump beyond the grid's range fails with `too_far`.
+**A bad signal.** A pose more than `longest_gap` after the last is a jump, which paints nothing. It commands every section off if the straight line from the last accepted pose works out at under 0.25 m/s, and otherwise repeats the last commands. Any other pose fails with `false_fix` if it's too far for `top_speed`. A time that goes back or isn't finite fails with `bad_time`, except in switching off, and so does a second pose at one time. After either, carry on with the next pose. A jump beyond the grid's range fails with `too_far`.
 
 **A false time far ahead** is accepted as a jump, and then every true time fails with `bad_time`, except in switching off. The way out is to call `begin_timed` again, which starts a new clock and keeps the map. It takes every gate to be shut and the master switch to be off, so shut the gates, and then switch it on again.
 
@@ -181,8 +181,9 @@ The proofs start from the field's cells, and from the strips' corners once they'
 - A move is cut into legs, each starting where the one before ended, and no gate starts or stops spreading within a leg. Each cell of the field is treated once more for each of a leg's strips that covers it, counting only the sections that were spreading then.
 - **Those two don't prove that the map shows what was really spread.** It's only tested that a move starts from the last timed pose, that the legs and their strips lie on the right ground, and that the gates are given the right delays and times, and the same commands that `drive_to` returns.
 - Switching off is accepted whatever its time, and leaves no section commanded on.
-- With the master switch off, `drive_to` commands no section on. Nor does it after a move that finds the machine standing. Measuring the speed, and which commands are given otherwise, are only tested.
-- A jump paints nothing and repeats the last commands, even if the machine has stopped. `begin_timed` and `set_master` paint nothing.
+- With the master switch off, `drive_to` commands no section on. Nor does it after a move that finds the machine standing, or a jump at under 0.25 m/s.
+- After `begin_timed` or a jump, no section that's off is commanded on until a pose has been 25 cm from there. Measuring speeds and distances, and which commands a move gives otherwise, are only tested.
+- A jump paints nothing, and at 0.25 m/s or more it repeats the last commands. `begin_timed` and `set_master` paint nothing.
 - A `begin_timed`, `set_master` or `drive_to` that's refused changes nothing, the gates included.
 
 ## What's only tested
@@ -191,6 +192,7 @@ The proofs start from the field's cells, and from the strips' corners once they'
 - The limits on jitter, by random straight passes with jitter up to each limit in the table.
 - Timed painting, by that same model with random delays, jumps and switching, and which poses are jumps or false fixes.
 - Which timed commands are given. Random straight passes start and stop within one move of an instant gate, and don't flicker with 2 cm of noise. Over short stretches, no series of commands does less harm, for all ground that fits in one view with delays up to two moves apart.
+- Standing, with noise and poses up to 10 s apart. Random stops, creeping, reversing and jumps give the commands of a separate model.
 - A boundary and its holes fill the same cells as a plain winding test, and a tangled one keeps within its memory.
 - A zone takes the same cells as that winding test, and is refused as a hole would be. Random jobs with zones marked on the way look ahead, paint and report exactly as they do with holes from the start. On a straight timed pass, the commands are the same too, if the zone is marked before it comes into view.
 - Patches are those that a flood fill finds, they add up to the totals, and they're listed in order and left out by area as described.

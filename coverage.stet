@@ -13,7 +13,7 @@ import ./machine/boom as booms { Sweep, check_pose }
 import ./machine/course { Course }
 import ./machine/drive as drives { Drive, Leg }
 import ./machine/fix { Fix }
-import ./machine/motion { Motion }
+import ./machine/motion { Motion, is_as_far_as }
 import ./machine/painting { are_nested, paint, passes_over, times, times_after }
 import ./machine/survey { is_survey_of, sees_no, sees_only, survey }
 import ./machine/switching { Verdict, verdict_on }
@@ -159,7 +159,7 @@ pub fn Painter.begin_timed(edit self, pose: Pose, time: F64, timing: Timing) fai
   claim if fails {
     identical(self, old self)
   } else {
-    @drive is some(begun) and not begun.is_master_on
+    @drive is some(begun) and not begun.is_master_on and identical(begun.waiting_at, some(pose))
   }
 
   claim identical(@treated, old @treated) and identical(@doubled, old @doubled)
@@ -179,6 +179,10 @@ pub fn Painter.set_master(edit self, is_on: Bool, time: F64) fails Problem {
   claim if fails { identical(self, old self) } else { @drive?.is_master_on == is_on }
   claim identical(@treated, old @treated) and identical(@doubled, old @doubled)
 
+  claim if old @drive is some(last) {
+    @drive is some(now) and identical(now.waiting_at, last.waiting_at)
+  }
+
   // In timed driving, switching off always works, and leaves no section commanded on.
   claim if not is_on and old @drive is not none {
     succeeds and @drive is some(now) and not now.commands().has(true)
@@ -194,19 +198,34 @@ pub fn Painter.drive_to(edit self, pose: Pose, time: F64) -> List<Bool> fails Pr
   claim if fails { identical(self, old self) } else { identical(@pose, pose) }
   claim @drive?.is_master_on == (old @drive)?.is_master_on
 
-  // With the master switch off, or the machine standing, no section is commanded on. A jump has no
-  // speed.
   spec jumps = old @drive is some(earlier) and earlier.is_jump(Fix { pose, time })
+  spec is_at_speed =
+    old @drive is some(previous) and Fix { pose, time }.is_as_fast_as(0.25, previous.last_fix())
 
+  // With the master switch off, or the machine standing, no section is commanded on.
   claim if succeeds and result.has(true) {
-    @drive is some(now) and now.is_master_on and (jumps or now.is_moving())
+    @drive is some(now) and now.is_master_on and if jumps { is_at_speed } else { now.is_moving() }
   }
 
+  // A jump paints nothing, and at speed it repeats the last commands.
   claim if succeeds and jumps {
     identical(@treated, old @treated)
       and identical(@doubled, old @doubled)
       and old @drive is some(last)
-      and result == last.commands()
+      and (not is_at_speed or result == last.commands())
+  }
+
+  // A jump starts a wait, as beginning does. It ends at the first pose that's 25 cm away, and until
+  // then no section comes on.
+  claim if succeeds and old @drive is some(last) and @drive is some(now) {
+    goes_on = last.waiting_at is some(start) and not is_as_far_as(0.25, start, pose)
+    identical(
+      now.waiting_at,
+      if jumps { some(pose) } else if goes_on { last.waiting_at } else { none },
+    )
+      and every section, is_on in result {
+        if is_on and (jumps or goes_on) { last.commands()[section] }
+      }
   }
 
   // Each cell of the field is treated once more for each strip that covers it in each leg of a

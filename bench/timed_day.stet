@@ -44,12 +44,12 @@ fn long_day() {
 fn longest_view() {
   var painter = begun(1024, Timing { ..timing, opening_delay: 0.0, shutting_delay: 10.0 })
   start = Clock.monotonic()
-  for step in 1..=10 {
+  for step in 1..=26 {
     commands = painter.drive_to(Pose { ..painter.pose, y: 0.015 * F64(step) }, 0.001 * F64(step))
-    if commands.has(false) { panic("a section is off over fresh ground") }
+    if commands != [painter.pose.y >= 0.25; 1024] { panic("a command is wrong") }
   }
 
-  Console.print("the longest view: {(Clock.monotonic() - start) / 10} a pose")
+  Console.print("the longest view: {(Clock.monotonic() - start) / 26} a pose")
 }
 
 fn main() {

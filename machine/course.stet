@@ -5,7 +5,7 @@ import ./trail { Mark, Trail }
 
 // The course is measured again after this many metres, and never over less. Noise in the positions
 // of a machine that's creeping or standing would point it in a new direction each time.
-const least_move = 0.25
+pub const least_move = 0.25
 
 // No tractor steers on a radius of under this many metres, so a tighter turn is one on the spot.
 const tightest_steering = 2.0
@@ -37,12 +37,12 @@ pub fn Course.follow(edit self, pose: Pose, boom_width: F64) {
     @measured = turning_point
   }
 
-  if @latest.metres_from(@measured, half_width) >= least_move { @measure(half_width) }
+  if @latest.has_moved(least_move, @measured, half_width) { @measure(half_width) }
 }
 
 fn Course.measure(edit self, half_width: F64) {
   earlier = @trail.far_behind(@latest, half_width) else {
-    if @latest.metres_from(@trail.start, half_width) < least_move { return }
+    if not @latest.has_moved(least_move, @trail.start, half_width) { return }
     @trail.start
   }
 

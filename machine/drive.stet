@@ -1,9 +1,11 @@
 // The state of timed driving: its clock, its master switch, and each section's gate.
 import ../ground/problem { Problem }
+import ./course { least_move }
 import ./fix { Fix }
 import ./gate { Delays, Gate }
+import ./motion { Pose, is_as_far_as }
 import ./planning { most_lag, moves_in_view }
-import ./speedometer { Pace, Speedometer }
+import ./speedometer { Pace, Speedometer, is_standing }
 import ./switching { LookAhead, Percent, Verdict }
 
 const longest_delay = 10.0
@@ -33,10 +35,15 @@ fn is_delay(seconds: F64) -> Bool { 0.0 <= seconds <= longest_delay }
 fn is_positive(number: F64) -> Bool { number > 0.0 and number.is_finite() }
 
 // `time` is the last one that was accepted, of a pose or of the master switch.
+//
+// `waiting_at` is the pose of the beginning or the last jump, until the boom's middle has first got
+// far enough from it to have a course. Before that, noise can pass for speed, and reverse for
+// forward.
 pub type Drive {
   timing: Timing,
   time: F64,
   speedometer: Speedometer,
+  pub readonly waiting_at: Pose?,
   pub readonly is_master_on: Bool,
   gates: List<Gate>,
 }
@@ -53,6 +60,7 @@ pub fn Drive.new(timing: Timing, sections: Int, start: Fix) -> Drive {
     timing,
     time: start.time,
     speedometer: Speedometer.new(start),
+    waiting_at: start.pose,
     is_master_on: false,
     gates: List.filled(sections, gate),
   }
@@ -61,6 +69,8 @@ pub fn Drive.new(timing: Timing, sections: Int, start: Fix) -> Drive {
 pub fn Drive.commands(self) -> List<Bool> { @gates.map(gate => gate.is_on) }
 
 pub spec fn Drive.is_moving(self) -> Bool { @speedometer.pace() is not none }
+
+pub spec fn Drive.last_fix(self) -> Fix { @speedometer.latest }
 
 pub fn Drive.look(self, skip: F64) -> LookAhead {
   LookAhead {
@@ -79,11 +89,12 @@ pub fn Drive.set_master(edit self, is_on: Bool, time: F64) {
   claim identical(@time, if is_good { time } else { old @time })
 
   if @is_good_time(time) { @time = time } else if is_on { fail Problem.bad_time }
-  if not is_on {
-    for edit gate in @gates { gate.command(false, @time) }
-  }
-
+  if not is_on { @command_all_off() }
   @is_master_on = is_on
+}
+
+fn Drive.command_all_off(edit self) {
+  for edit gate in @gates { gate.command(false, @time) }
 }
 
 fn Drive.is_good_time(self, time: F64) -> Bool { time.is_finite() and time >= @time }
@@ -156,8 +167,10 @@ fn Drive.next_change(self, from: F64, until: F64) -> F64 {
 }
 
 pub fn Drive.jump_to(edit self, fix: Fix) {
-  @speedometer = Speedometer.new(fix)
   @time = fix.time
+  if is_standing(@speedometer.latest, fix) { @command_all_off() }
+  @speedometer = Speedometer.new(fix)
+  @waiting_at = fix.pose
 }
 
 // Ends a move that has been painted, and commands the sections. `judge` looks ahead from `fix`, and
@@ -168,7 +181,8 @@ pub fn Drive.move_to(edit self, fix: Fix, judge: fn(LookAhead) -> List<Verdict>)
 
   @speedometer.follow(fix)
   @time = fix.time
-  commands = if @is_master_on and @speedometer.pace() is some(pace) {
+  if @waiting_at is some(start) and is_as_far_as(least_move, start, fix.pose) { @waiting_at = none }
+  wanted = if @is_master_on and @speedometer.pace() is some(pace) {
     @plan(pace, judge)
   } else {
     List.filled(@gates.size, false)
@@ -176,7 +190,7 @@ pub fn Drive.move_to(edit self, fix: Fix, judge: fn(LookAhead) -> List<Verdict>)
 
   for section, edit gate in @gates {
     gate.forget_before(fix.time)
-    gate.command(commands[section], fix.time)
+    gate.command(wanted[section] and (gate.is_on or @waiting_at is none), fix.time)
   }
 }
 

@@ -3,13 +3,7 @@
 // The comparisons allow for rounding. Otherwise 4.4 s would be more than 2 s after 2.4 s, and a
 // machine that's doing exactly its top speed would have half of its poses refused.
 import ./motion { Motion, Pose }
-
-// A number near zero may carry the rounding of the larger ones that the caller worked it out from,
-// so this share of a measure is always allowed.
-const least_rounding = 1e-9
-
-// No more than this is, even where the numbers are too coarse to measure anything.
-const most_rounding = 0.001
+import ./rounding { rounding }
 
 pub data Fix { pose: Pose, time: F64 }
 
@@ -22,12 +16,10 @@ pub fn Fix.towards(self, later: Fix, time: F64) -> Fix {
 
 pub fn Fix.seconds_from(self, earlier: Fix) -> F64 { @time - earlier.time }
 
-fn Fix.metres_from(self, earlier: Fix) -> F64 {
-  (@pose.x - earlier.pose.x).hypot(@pose.y - earlier.pose.y)
-}
-
 // The speed of the boom's middle, in a straight line.
-pub fn Fix.speed_from(self, earlier: Fix) -> F64 { @metres_from(earlier) / @seconds_from(earlier) }
+pub fn Fix.speed_from(self, earlier: Fix) -> F64 {
+  @pose.metres_from(earlier.pose) / @seconds_from(earlier)
+}
 
 pub fn Fix.is_later_than(self, seconds: F64, earlier: Fix) -> Bool {
   @seconds_from(earlier) * (1.0 - @time_rounding(earlier)) > seconds
@@ -44,11 +36,5 @@ pub fn Fix.is_as_fast_as(self, speed: F64, earlier: Fix) -> Bool {
 fn Fix.time_rounding(self, earlier: Fix) -> F64 { rounding(@seconds_from(earlier), @time.abs()) }
 
 fn Fix.speed_rounding(self, earlier: Fix) -> F64 {
-  @time_rounding(earlier) + rounding(@metres_from(earlier), @pose.x.abs() + @pose.y.abs())
-}
-
-// The share by which a difference between two numbers of about this size may be out.
-fn rounding(difference: F64, size: F64) -> F64 {
-  share = least_rounding + 2.0 * F64.epsilon() * size / difference
-  if share < most_rounding { share } else { most_rounding }
+  @time_rounding(earlier) + @pose.distance_rounding(earlier.pose)
 }

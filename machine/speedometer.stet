@@ -35,6 +35,8 @@ pub fn Speedometer.pace(self) -> Pace? {
     from = from.towards(@earlier.get(1) else @latest, @latest.time - baseline)
   }
 
-  if not @latest.is_as_fast_as(least_speed, from) { return none }
+  if is_standing(from, @latest) { return none }
   Pace { speed: @latest.speed_from(from), interval: @gaps.sorted()[(@gaps.size - 1) / 2] }
 }
+
+pub fn is_standing(from: Fix, to: Fix) -> Bool { not to.is_as_fast_as(least_speed, from) }

@@ -1,5 +1,5 @@
 // Remembers enough of the last few metres to find the pose that a course is measured from.
-import ./motion { Motion, Pose }
+import ./motion { Motion, Pose, is_as_far_as }
 
 // A course is measured over this many metres. Over less, jitter in the heading reads as a turn.
 const baseline = 2.0
@@ -31,8 +31,15 @@ pub fn Mark.middle_from(self, earlier: Mark) -> F64 {
 }
 
 // How far the middle has moved or the ends have swung, whichever is more.
-pub fn Mark.metres_from(self, earlier: Mark, half_width: F64) -> F64 {
+fn Mark.metres_from(self, earlier: Mark, half_width: F64) -> F64 {
   max(@middle_from(earlier), (@turned - earlier.turned).abs() * half_width)
+}
+
+// From the first mark, this allows for rounding just as timed driving does before it opens a gate.
+// Otherwise one could open with no course measured yet.
+pub fn Mark.has_moved(self, metres: F64, earlier: Mark, half_width: F64) -> Bool {
+  @metres_from(earlier, half_width) >= metres
+    or (earlier.number == 0 and is_as_far_as(metres, earlier.pose, @pose))
 }
 
 // The ends of a very narrow boom would go right round in one baseline, and two poses don't tell

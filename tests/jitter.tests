@@ -104,6 +104,6 @@ test "nor does it in timed driving" (seed: u32) {
     middle = ahead_of(start, metres)
     commands =
       painter.drive_to(pose(middle.x, middle.y, start.heading + degrees), 0.1 * metres / step)
-    expect not commands.has(false)
+    expect commands == [metres >= 0.25; 12]
   }
 }
