@@ -61,6 +61,6 @@ None.
 - A pose more than the longest gap after the last is a jump, which paints nothing. One beyond the grid's range is refused with `too_far`.
 - A jump's speed is the straight line from the last accepted pose, over the time between them. Under 0.25 m/s it commands every section off at its own time, and otherwise it repeats the last commands.
 - After the beginning or a jump, no section that's off is commanded on until the boom's middle has first got 25 cm from that pose, with the master switch on or off. Sections that are on are judged as usual.
-- A pose that isn't a jump is a false fix if it's beyond the top speed's reach.
+- A pose that isn't a jump is a false fix if it's beyond the top speed's reach, or if its heading has turned both by more than 20 degrees and faster than 90 degrees a second. That's measured the short way round, from the last accepted pose. Untimed moves may turn as they like.
 - The limits on gaps, standing, that wait and false fixes allow for the rounding of the numbers given.
 - A time that isn't finite or is earlier than the last accepted one is refused, and so is a pose at the last pose's time. But switching off with such a time is accepted, and counts as given at the last accepted one. A pose and the master switch may share a time.

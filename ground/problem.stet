@@ -34,7 +34,7 @@ Problem is Shown {
       :bad_top_speed => "the top speed must be positive and finite"
       :bad_longest_gap => "the longest gap between poses must be positive and finite"
       :bad_time => "a time must be finite and not go back, and two poses can't share one"
-      :false_fix => "the boom couldn't have reached that position at its top speed"
+      :false_fix => "the boom couldn't have reached that position or heading in the time"
       :not_timed => "timed driving hasn't begun, or an untimed move has ended it"
     }
   }

@@ -10,6 +10,11 @@ import ./switching { LookAhead, Percent, Verdict }
 
 const longest_delay = 10.0
 
+// No machine turns by more degrees a second than this. Jitter between close poses can seem to, so a
+// turn of up to `small_turn` degrees is believed however fast it is.
+const top_turn_rate = 90.0
+const small_turn = 20.0
+
 // Delays that are a whole number of moves apart can seem to be this much of a move further.
 const lag_rounding = 0.001
 
@@ -103,9 +108,13 @@ fn Drive.is_good_time(self, time: F64) -> Bool { time.is_finite() and time >= @t
 pub fn Drive.check(self, fix: Fix) {
   if not @is_good_time(fix.time) or fix.time == @speedometer.latest.time { fail Problem.bad_time }
   if not fix.pose.is_finite() { fail Problem.not_finite }
-  if not @is_jump(fix) and fix.is_faster_than(@timing.top_speed, @speedometer.latest) {
-    fail Problem.false_fix
-  }
+  if not @is_jump(fix) and @is_out_of_reach(fix) { fail Problem.false_fix }
+}
+
+fn Drive.is_out_of_reach(self, fix: Fix) -> Bool {
+  last = @speedometer.latest
+  fix.is_faster_than(@timing.top_speed, last)
+    or (fix.turns_more_than(small_turn, last) and fix.turns_faster_than(top_turn_rate, last))
 }
 
 pub fn Drive.is_jump(self, fix: Fix) -> Bool {

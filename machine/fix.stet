@@ -33,6 +33,15 @@ pub fn Fix.is_as_fast_as(self, speed: F64, earlier: Fix) -> Bool {
   @speed_from(earlier) * (1.0 + @speed_rounding(earlier)) >= speed
 }
 
+pub fn Fix.turns_more_than(self, degrees: F64, earlier: Fix) -> Bool {
+  @pose.degrees_from(earlier.pose) * (1.0 - @pose.turn_rounding(earlier.pose)) > degrees
+}
+
+// `rate` is in degrees a second.
+pub fn Fix.turns_faster_than(self, rate: F64, earlier: Fix) -> Bool {
+  @turns_more_than(rate * @seconds_from(earlier) * (1.0 + @time_rounding(earlier)), earlier)
+}
+
 fn Fix.time_rounding(self, earlier: Fix) -> F64 { rounding(@seconds_from(earlier), @time.abs()) }
 
 fn Fix.speed_rounding(self, earlier: Fix) -> F64 {

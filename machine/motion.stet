@@ -26,6 +26,15 @@ pub fn is_as_far_as(metres: F64, from: Pose, to: Pose) -> Bool {
   to.metres_from(from) * (1.0 + to.distance_rounding(from)) >= metres
 }
 
+// How far the heading has turned, the short way round.
+internal fn Pose.degrees_from(self, earlier: Pose) -> F64 {
+  within_half_turn(turn_between(earlier.heading, @heading)).abs()
+}
+
+internal fn Pose.turn_rounding(self, earlier: Pose) -> F64 {
+  rounding(@degrees_from(earlier), @heading.abs() + earlier.heading.abs())
+}
+
 // The heading in radians.
 internal fn Pose.angle(self) -> F64 { within_half_turn(@heading).to_radians() }
 

@@ -157,7 +157,7 @@ test "a move whose arc leaves the grid after a gate has changed paints none of i
   _ = go_north(edit painter, 20, 25)
   for is_on in [false, true] { painter.set_master(is_on, 2.52) }
   _ = go_north(edit painter, 26, 26)
-  expect painter.drive_to(pose(100_000.0, 100_000.0, 179.0), 4.5) fails :too_far
+  expect painter.drive_to(pose(100_000.0, 100_000.0, 179.0), 4.6) fails :too_far
   finish(edit painter, 27)
   expect once_and_repeated(painter) == ((624 - 205) * 360, 0)
 }
