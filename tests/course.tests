@@ -214,3 +214,21 @@ test "in a turn, that's the far end of the whole arc" {
   painter.move_to(pose(-10.0, 0.0, 0.0), [false])
   expect painter.ground_ahead(LookAhead { length: 8.5 }) == [GroundAhead { treated: 1 }]
 }
+
+test "a radius of exactly 2 m is steered, and one just under is a turn on the spot" {
+  (radius, least, most) = each((2.0, 2740, 2810), (1.999, 290, 330))
+  (east, north) = each((0.0, 0.0), (5e5, 5e6))
+  poses = List.filled_by(126, at => {
+    angle = F64(at) / 20.0
+    (x, y) = (50.0 - radius * angle.cos(), 100.0 + radius * angle.sin())
+    pose(east + x, north + y, angle.to_degrees())
+  })
+
+  field = Field.new(rectangle(east, north, east + 100.0, north + 200.0))
+  var painter = Painter.new(field, Boom.even(36.0, 12), poses[0])
+  for at in 1..poses.size {
+    painter.move_to(poses[at], [false; 12])
+    cells = painter.ground_ahead(LookAhead { length: 1.0 })[0].untreated
+    if at >= 30 { expect least <= cells <= most }
+  }
+}
