@@ -70,3 +70,29 @@ test "reversing is noticed however slow it is" {
 
   expect course.per_metre.forward < -0.99
 }
+
+test "a steady turn is on the spot just if its radius is under 2 m, however it rounds" (seed: u32) {
+  var rng = random.new(Int(seed))
+  (radius, north) = (each(1.999_99, 2.0, 2.000_01), each(0.0, -9e6, 5e6))
+
+  // The pivot is on any side, and the heading may have wound round many times.
+  (bearing, heading) = (tau * rng.float(), rng.float() * each(360.0, 1e9))
+  step = (0.005 + rng.float().powi(3)).copysign(rng.float() - 0.5)
+  poses = List.filled_by(100, at => {
+    turn = step * F64(at)
+    Pose {
+      x: radius * (bearing + turn).sin(),
+      y: north + radius * (bearing + turn).cos(),
+      heading: heading + turn.to_degrees(),
+    }
+  })
+
+  metres_per_radian = if radius < 2.0 { half_width } else { radius }
+  var course = Course.straight_from(poses[0])
+  for at in 1..poses.size {
+    course.follow(poses[at], 2.0 * half_width)
+    if at >= 6 {
+      expect (course.per_metre.turn.abs() * metres_per_radian - 1.0).abs() < 1e-6
+    }
+  }
+}
