@@ -32,7 +32,7 @@ None.
 - It's straight ahead at the start, and after `jump_to`. What came before those, or before a change between forward and reverse, doesn't count. Until there are 2 m to measure, it's measured over what there is, once that's 25 cm.
 - The machine has changed between forward and reverse once the boom's middle has come back 25 cm, so that's noticed within 50 cm, in a turn too. A slide or a turn on the spot that goes back the other way is no such change, and takes up to 3 m to notice.
 - A machine that's reversing looks behind it. The caller doesn't give the direction.
-- Look-ahead distances are those that the boom's middle travels. On a radius of under 2 m the machine is turning on the spot, and they're measured as if the radius were half the boom's width, if that's more. A look-ahead goes round a circle once at most.
+- Look-ahead distances are those that the boom's middle travels. On a radius of under 2 m the machine is turning on the spot, and they're measured as if the radius were half the boom's width, if that's more. That limit allows for the rounding of the numbers given. A look-ahead goes round a circle once at most.
 - If a section's strip ahead has no cell's centre in it, the cell under the middle of its far end stands for it.
 - Every move is painted as it's given, with no smoothing. Noise while standing with sections on shows as a doubled line, and so would a false jump of the position.
 - Where a boundary crosses or overlaps itself, all the ground that it winds around is in the field.

@@ -51,7 +51,9 @@ fn Course.measure(edit self, half_width: F64) {
   furthest = max(at_middle, moved.turn.abs() * half_width)
 
   // The middle of a boom that turns on the spot goes nowhere, so then its ends are measured.
-  metres = if at_middle < moved.turn.abs() * tightest_steering { furthest } else { at_middle }
+  slack = @latest.radius_rounding(earlier)
+  is_on_the_spot = at_middle * (1.0 + slack) < moved.turn.abs() * tightest_steering
+  metres = if is_on_the_spot { furthest } else { at_middle }
   @per_metre = moved.scaled(1.0 / metres)
   @measured = @latest
 }

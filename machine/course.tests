@@ -96,3 +96,16 @@ test "a steady turn is on the spot just if its radius is under 2 m, however it r
     }
   }
 }
+
+test "so it is after hours of circling on 2 m" {
+  step = each(0.001, 0.002, 0.003, 0.004, 0.005)
+  var course = Course.straight_from(Pose { x: -2.0, y: 0.0, heading: 0.0 }), angle = 0.0
+  for at in 0..102_000 {
+    angle = (angle + if at < 100_000 { 3.0 } else { step }).floor_mod(tau)
+    course.follow(
+      Pose { x: -2.0 * angle.cos(), y: 2.0 * angle.sin(), heading: angle.to_degrees() },
+      36.0,
+    )
+    expect (course.per_metre.turn - 0.5).abs() < 1e-6
+  }
+}

@@ -1,5 +1,6 @@
 // Remembers enough of the last few metres to find the pose that a course is measured from.
 import ./motion { Motion, Pose, is_as_far_as }
+import ./rounding { rounding }
 
 // A course is measured over this many metres. Over less, jitter in the heading reads as a turn.
 const baseline = 2.0
@@ -22,6 +23,13 @@ pub fn Mark.next(self, pose: Pose, turn: F64) -> Mark {
 
 pub fn Mark.motion_from(self, earlier: Mark) -> Motion {
   Motion.turning(earlier.pose, @pose, @turned - earlier.turned)
+}
+
+// The share by which that motion's radius may be out. `turned` is rounded again at every pose.
+pub fn Mark.radius_rounding(self, earlier: Mark) -> F64 {
+  @pose.distance_rounding(earlier.pose)
+    + @pose.turn_rounding(earlier.pose)
+    + rounding((@turned - earlier.turned).abs(), @turned.abs() * F64(@number - earlier.number))
 }
 
 // How far the boom's middle has moved, in a straight line.
