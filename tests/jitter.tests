@@ -3,6 +3,7 @@ import coverage { Boom, Field, LookAhead, Painter, Timing }
 import random
 import ../ground/shapes { rectangle }
 import ./driving { ahead_of, pose, wide_job, wide_job_after_a_leg }
+import ./timed { seconds, slow_opening }
 
 const all_on = [true; 12]
 const near = LookAhead { length: 1.0, skip: 1.0 }
@@ -106,4 +107,40 @@ test "nor does it in timed driving" (seed: u32) {
       painter.drive_to(pose(middle.x, middle.y, start.heading + degrees), 0.1 * metres / step)
     expect commands == [metres >= 0.25; 12]
   }
+}
+
+// The degrees of jitter that README.md allows, and those in the first 2 m, for a pass whose speed
+// is from `slowest` to `fastest`.
+fn readme_limit(timing: Timing, _section_width: F64, _slowest: F64, _fastest: F64) -> (F64, F64) {
+  row = Limit.all.last_where(limit => limit.skip == 0.0 and limit.length <= timing.length)
+    else panic("the length is at least 0.5 m")
+  (row.jitter, row.in_first_2_m)
+}
+
+// Counts the poses with a section off, on a pass whose left end runs along the boundary at x = 18,
+// or along an earlier pass at x = 54.
+fn poses_with_one_off(x: F64, timing: Timing, speed: F64, jitter: F64) -> Int {
+  field = Field.new(rectangle(0.0, 0.0, 200.0, 1000.0))
+  var painter = Painter.new(field, Boom.even(36.0, 12), pose(x - 36.0, 0.0, 0.0)), count = 0
+  painter.move_to(pose(x - 36.0, 1000.0, 0.0), all_on)
+  painter.begin_timed(pose(x, 10.0, 0.0), 0.0, timing)
+  painter.set_master(true, 0.0)
+  for tick in 1..=600 {
+    heading = if tick <= 20 { 0.0 } else { by_turns(tick, jitter) }
+    commands = painter.drive_to(pose(x, 10.0 + speed * seconds(tick), heading), seconds(tick))
+    count += Int(commands != all_on)
+  }
+
+  count
+}
+
+test "README.md rules out a degree at 8 m/s with delays of 2 s, which switches a section off" {
+  timing = Timing { ..slow_opening, opening_delay: 2.0, shutting_delay: 2.0, length: 2.0 }
+  expect poses_with_one_off(each(18.0, 54.0), timing, 8.0, 1.0) == 288
+  expect readme_limit(timing, 3.0, 8.0, 8.0).0 < 1.0
+}
+
+test "it allows half a degree at 5 m/s with the usual delays, which doesn't" {
+  expect poses_with_one_off(each(18.0, 54.0), slow_opening, 5.0, 0.5) == 0
+  expect readme_limit(slow_opening, 3.0, 5.0, 5.0).0 >= 0.5
 }
