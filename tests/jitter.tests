@@ -1,5 +1,5 @@
 // A receiver's noise mustn't switch sections off over fresh ground.
-import coverage { Boom, Field, LookAhead, Painter, Timing }
+import coverage { Boom, Field, LookAhead, Painter, Point, Pose, Timing }
 import random
 import ../ground/shapes { rectangle }
 import ./driving { ahead_of, pose, wide_job, wide_job_after_a_leg }
@@ -143,4 +143,85 @@ test "README.md rules out a degree at 8 m/s with delays of 2 s, which switches a
 test "it allows half a degree at 5 m/s with the usual delays, which doesn't" {
   expect poses_with_one_off(each(18.0, 54.0), slow_opening, 5.0, 0.5) == 0
   expect readme_limit(slow_opening, 3.0, 5.0, 5.0).0 >= 0.5
+}
+
+fn beside(from: Pose, rightward: F64) -> Pose {
+  Pose {
+    ..ahead_of(Pose { ..from, heading: from.heading + 90.0 }, rightward),
+    heading: from.heading,
+  }
+}
+
+// Fresh ground that's just as wide as the boom, for `metres` ahead of `start` and behind it. It has
+// the boundary on one side, and an earlier pass on the other.
+fn lane(boom: Boom, start: Pose, metres: F64, is_treated_on_right: Bool) -> Painter {
+  aside = if is_treated_on_right { boom.width } else { -boom.width }
+  corners = [(-1.0, -0.5), (1.0, -0.5), (1.0, 1.5), (-1.0, 1.5)].map(((along, across)) => {
+    corner = beside(ahead_of(start, along * metres), across * aside)
+    Point { x: corner.x, y: corner.y }
+  })
+
+  var painter = Painter.new(Field.new(corners), boom, beside(ahead_of(start, -metres), aside))
+  painter.move_to(beside(ahead_of(start, metres), aside), List.filled(boom.sections(), true))
+  painter
+}
+
+// The limit is tightest at `edges`, so this mostly returns one of those.
+fn edge_or(edit rng: random.Rng, edges: [F64], low: F64, high: F64) -> F64 {
+  edges.get(rng.below(edges.size + 1)) else (low + (high - low) * rng.float().powi(4))
+}
+
+test "no jitter within README.md's limit switches a section off in a lane of fresh ground" (
+  seed: u32,
+) {
+  var rng = random.new(Int(seed))
+  width = edge_or(edit rng, [36.0, 36.0], 0.5, 36.0)
+  sections = (width / edge_or(edit rng, [0.5, 3.0], 0.5, 36.0)).to_int_clamped(1, 72)
+  length = edge_or(edit rng, [0.5, 1.0, 2.0], 0.5, 10.0)
+  fastest = 0.6 + 14.4 * rng.float()
+  slowest = fastest * edge_or(edit rng, [1.0], 0.5, 1.0)
+  interval = (0.1 + (length - 0.1) * rng.float().powi(2)) / fastest
+  delays = List.filled_by(2, _ => edge_or(edit rng, [0.0, 1.001 / slowest], 0.0, 10.0))
+  timing = Timing {
+    ..slow_opening,
+    opening_delay: delays[0],
+    shutting_delay: delays[1],
+    length,
+    longest_gap: 20.0,
+  }
+
+  (jitter, in_first_2_m) = readme_limit(timing, width / F64(sections), slowest, fastest)
+
+  heading = if rng.below(2) == 0 { 90.0 * F64(rng.below(4)) } else { 360.0 * rng.float() }
+  start = pose(rng.float(), rng.float(), heading)
+  distance = 8.0 + fastest * timing.opening_delay
+  furthest_skip = fastest * max(delays[0], delays[1])
+  var painter = lane(
+    Boom.even(width, sections),
+    start,
+    2.0 * (distance + furthest_skip + 2.0 * length),
+    rng.below(2) == 0,
+  )
+  painter.begin_timed(Pose { ..start, heading: heading + in_first_2_m }, 0.0, timing)
+  painter.set_master(true, 0.0)
+
+  (is_timed, odds) = (rng.below(3) > 0, 1 + rng.below(3).pow(2))
+  direction = if rng.below(4) == 0 { -1.0 } else { 1.0 }
+  var error = 1.0, metres = 0.0, time = 0.0, speed = fastest
+  while metres < distance {
+    if rng.below(10) == 0 { speed = slowest + fastest - speed }
+    (metres, time) = (metres + speed * interval, time + interval)
+    error = next_error(edit rng, error, odds)
+    degrees = error * if metres <= 2.0 { in_first_2_m } else { jitter }
+    next = Pose { ..ahead_of(start, direction * metres), heading: heading + degrees }
+    var commands = List<Bool>()
+    if is_timed {
+      commands = painter.drive_to(next, time)
+    } else {
+      painter.move_to(next, List.filled(sections, true))
+      commands = painter.sections_wanted(LookAhead { length, skip: speed * delays[rng.below(2)] })
+    }
+
+    if metres >= 0.25 { expect not commands.has(false) }
+  }
 }
