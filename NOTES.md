@@ -10,7 +10,7 @@ None.
 4. Untreated, once-treated and repeatedly treated cells always add up to the field's total, and each count agrees with the map.
 5. Every missed or doubled cell is reported in exactly one patch.
 6. Bad input fails with a `Problem`, and a call that's refused changes nothing, including the commands that are still taking effect. The exception is a `Percent` out of range, which panics where the caller makes it.
-7. On a straight pass over fresh ground, jitter within the limit that README.md gives switches no section off.
+7. On a straight pass over fresh ground, jitter within the limit that README.md gives switches no section off, beside a boundary or an earlier pass too.
 8. After 3 m of steady motion, whatever came before it, the ground ahead is the ground that's painted next if that motion goes on. For a turn on the spot, the 3 m are at the ends.
 9. The map depends only on the poses and the sections that were spreading, and not on the course.
 10. Driving or standing for hours, timed or not, takes no more memory beyond the map, and no more time for each pose.

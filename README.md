@@ -133,16 +133,25 @@ Each delay is from 0 to 10 s, and each command comes early by its own, at the sp
 ## Jitter in the heading
 The curve ahead is measured over the last 2 m, so that jitter doesn't read as a turn. The price is that it takes up to 3 m to catch up when a turn starts or ends. A change between forward and reverse is noticed within 50 cm.
 
-Enough jitter still switches sections off, since an end of the boom swings back over its own trail and the look-ahead has to reach beyond that. **With a 36 m boom, half a degree needs a `length` of 1 m, however close together the poses are.** On a straight pass over fresh ground, no section of that boom switches off while the heading stays within this much either side of the true one:
+Enough jitter still switches sections off over fresh ground. An end of the boom swings back over its own trail, and the look-ahead has to reach beyond that. Jitter also bends the look-ahead sideways, over a boundary or an earlier pass, and more so the further it reaches.
 
-| `length` | `skip` | Jitter | Jitter in the first 2 m |
-|-|-|-|-|
-| 0.5 m | 0 | 0.25 degrees | 0.15 degrees |
-| 1 m | 0 | 0.5 degrees | 0.2 degrees |
-| 2 m | 0 | 1 degree | 0.3 degrees |
-| 1 m | 1 m | 1.3 degrees | 0.3 degrees |
+**On a straight pass over fresh ground, no section switches off while the heading stays within this limit either side of the true one,** even if the boom's end runs along a boundary or an earlier pass. Work it out in metres, seconds and degrees:
 
-The last column is for the first 2 m after the start, a jump or a change of direction, where there's less to measure over. Neither covers the 3 m after a turn or the 50 cm after a change of direction, while the course is still catching up. These were measured with true positions, from standing still to a `length` apart, with 10 cm cells, 12 and 72 sections and both limits at 50, and then rounded down. With more jitter than that, smooth the headings first. For timed driving, use the rows with no skip.
+1. The reach is your highest speed times the longer delay, plus `length`.
+2. The limit is `40 * section width / (reach + 1)^2`, or the figure below for your `length` if that's less.
+3. Halve it if your lowest speed times the shorter delay is under 1 m.
+
+| `length` of at least | Jitter of at most |
+|-|-|
+| 0.5 m | 0.25 degrees |
+| 1 m | 0.5 degrees |
+| 2 m | 1 degree |
+
+In untimed driving, use `skip` for speed times either delay. For the first 2 m after the start, a jump or a change of direction, there's less to measure over, and the limit is an eighth as much.
+
+Take 3 m sections at 5 m/s, with delays of 1.24 s and 0.46 s and a `length` of 1 m. The reach is 7.2 m and the formula gives 1.78, so the limit is the table's 0.5 degrees. At 8 m/s, with both delays at 2 s and a `length` of 2 m, the reach is 18 m and the limit is 0.33 degrees. With more jitter than your limit, smooth the headings first.
+
+The limit is for a boom of up to 36 m in even sections of at least 0.5 m, with 10 cm cells, both of the look-ahead's limits at 50, and true positions up to a `length` apart. A section that already overlaps the boundary or the earlier pass stands less. Nor does the limit cover the 3 m after a turn or the 50 cm after a change of direction, while the course is still catching up.
 
 ## Speed
 Cells are bits in tiles of 64 by 64, and a tile has memory of its own only while it's partly set. bench/main.stet spreads 1,000 hectares, a billion cells, with a 36 m boom of 12 sections. On one core of a Xeon server, a look-ahead and a move together take 4 to 7 microseconds, the tiles take under 40 MB, and listing the patches takes under 0.1 s. A timed pose takes about 25 microseconds with the delays above, in the tenth hour as in the first. It makes two look-aheads for each pose that comes in the difference between the delays, up to about 2,000, which take 0.2 s with 1,024 sections. A zone of 5 m by 5 m takes about 4 microseconds to mark, in a field of any size. Now and then the list of tiles has to grow, in a move or for a zone, which took under 5 ms with 260 MB of tiles. The largest field allowed takes about 20 s to lay out, 30 s to list, 15 s to cover with a zone, and 600 MB. Laying out a field also takes up to 5 kB for each corner, and only memory limits the number of corners or of partly set tiles.
@@ -191,7 +200,7 @@ The proofs start from the field's cells, and from the strips' corners once they'
 ## What's only tested
 - All that's done in floats: where the joints are at a pose, the arc between two poses, and areas in square metres. Each cell is treated as often as a section passes over it, by a separate model of random drives with tight turns and reversing. Straight runs at any heading and closed circles leave no gap and no overlap. Nor do twisted strips, except that rounding can double a cell where the boom moves under a 1024th of a cell between poses.
 - The course, and NOTES.md's rules about it. After a random route and then 3 m of any steady motion, or 50 cm the other way, the ground ahead is the ground that's painted next, with or without a skip. An hour of noisy poses leaves the course's memory small.
-- The limits on jitter, by random straight passes with jitter up to each limit in the table.
+- The limit on jitter, by random straight passes between a boundary and an earlier pass, timed and untimed, at up to 15 m/s and with delays of up to 10 s.
 - Timed painting, by that same model with random delays, jumps and switching, and which poses are jumps or false fixes.
 - Which timed commands are given. Random straight passes start and stop within one move of an instant gate, and don't flicker with 2 cm of noise. Over short stretches, no series of commands does less harm, for all ground that fits in one view with delays up to two moves apart.
 - Standing, with noise and poses up to 10 s apart. Random stops, creeping, reversing and jumps give the commands of a separate model.

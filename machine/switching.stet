@@ -7,7 +7,7 @@ pub type Percent = Int where 0 <= it <= 100
 // The ground starts `skip` metres ahead of the boom's middle and goes on for `length` metres, or
 // for one cell if that's more. Set `skip` to the distance that the machine covers while a section's
 // gate opens or shuts, and `length` to at least the distance between two positions. Jitter in the
-// heading needs more, such as 1 m for half a degree with a 36 m boom. README.md has the limits.
+// heading needs more, and README.md says how much jitter a look-ahead stands.
 pub data LookAhead {
   length: F64,
   skip: F64 = 0.0,

@@ -35,7 +35,8 @@ test "standing with a degree of jitter switches no section off" {
   }
 }
 
-// The degrees of jitter that a 36 m boom stands, as in README.md.
+// The degrees of jitter that a 36 m boom stands with open ground on both sides. README.md's limit
+// is never more than `jitter` with no skip.
 table Limit   | length: F64 | skip: F64 | jitter: F64 | in_first_2_m: F64 {
   half_metre  | 0.5         | 0.0       | 0.25        | 0.15
   one_metre   | 1.0         | 0.0       | 0.5         | 0.2
@@ -50,7 +51,7 @@ fn next_error(edit rng: random.Rng, error: F64, odds: Int) -> F64 {
   if rng.below(8) == 0 { 2.0 * rng.float() - 1.0 } else { (1.0).copysign(-error) }
 }
 
-test "no jitter within README.md's limits switches a section off on a straight pass" (seed: u32) {
+test "no jitter within those limits switches a section off on a pass over open ground" (seed: u32) {
   limit = each(Limit.all)
   look = LookAhead { length: limit.length, skip: limit.skip }
   var rng = random.new(Int(seed))
@@ -111,10 +112,13 @@ test "nor does it in timed driving" (seed: u32) {
 
 // The degrees of jitter that README.md allows, and those in the first 2 m, for a pass whose speed
 // is from `slowest` to `fastest`.
-fn readme_limit(timing: Timing, _section_width: F64, _slowest: F64, _fastest: F64) -> (F64, F64) {
+fn readme_limit(timing: Timing, section_width: F64, slowest: F64, fastest: F64) -> (F64, F64) {
   row = Limit.all.last_where(limit => limit.skip == 0.0 and limit.length <= timing.length)
     else panic("the length is at least 0.5 m")
-  (row.jitter, row.in_first_2_m)
+  reach = fastest * max(timing.opening_delay, timing.shutting_delay) + timing.length
+  var degrees = min(40.0 * section_width / (reach + 1.0).powi(2), row.jitter)
+  if slowest * min(timing.opening_delay, timing.shutting_delay) < 1.0 { degrees /= 2.0 }
+  (degrees, degrees / 8.0)
 }
 
 // Counts the poses with a section off, on a pass whose left end runs along the boundary at x = 18,
@@ -156,12 +160,14 @@ fn beside(from: Pose, rightward: F64) -> Pose {
 // the boundary on one side, and an earlier pass on the other.
 fn lane(boom: Boom, start: Pose, metres: F64, is_treated_on_right: Bool) -> Painter {
   aside = if is_treated_on_right { boom.width } else { -boom.width }
-  corners = [(-1.0, -0.5), (1.0, -0.5), (1.0, 1.5), (-1.0, 1.5)].map(((along, across)) => {
+  hole = [(-1.0, -0.5), (1.0, -0.5), (1.0, -1.5), (-1.0, -1.5)].map(((along, across)) => {
     corner = beside(ahead_of(start, along * metres), across * aside)
     Point { x: corner.x, y: corner.y }
   })
 
-  var painter = Painter.new(Field.new(corners), boom, beside(ahead_of(start, -metres), aside))
+  half = (metres + boom.width).ceil()
+  field = Field.new(rectangle(-half, -half, half, half), [hole])
+  var painter = Painter.new(field, boom, beside(ahead_of(start, -metres), aside))
   painter.move_to(beside(ahead_of(start, metres), aside), List.filled(boom.sections(), true))
   painter
 }
@@ -180,7 +186,6 @@ test "no jitter within README.md's limit switches a section off in a lane of fre
   length = edge_or(edit rng, [0.5, 1.0, 2.0], 0.5, 10.0)
   fastest = 0.6 + 14.4 * rng.float()
   slowest = fastest * edge_or(edit rng, [1.0], 0.5, 1.0)
-  interval = (0.1 + (length - 0.1) * rng.float().powi(2)) / fastest
   delays = List.filled_by(2, _ => edge_or(edit rng, [0.0, 1.001 / slowest], 0.0, 10.0))
   timing = Timing {
     ..slow_opening,
@@ -192,14 +197,20 @@ test "no jitter within README.md's limit switches a section off in a lane of fre
 
   (jitter, in_first_2_m) = readme_limit(timing, width / F64(sections), slowest, fastest)
 
+  // Rounding is at its worst where the lane's edges run just beside a row of the cells' centres.
   heading = if rng.below(2) == 0 { 90.0 * F64(rng.below(4)) } else { 360.0 * rng.float() }
-  start = pose(rng.float(), rng.float(), heading)
+  offset = edge_or(edit rng, [0.0495, 0.0505], 0.0, 1.0)
+  start = pose(offset, offset, heading)
   distance = 8.0 + fastest * timing.opening_delay
   furthest_skip = fastest * max(delays[0], delays[1])
+
+  // A long view with close poses is slow, so those are further apart.
+  closest = (furthest_skip / 10.0).clamp(0.1, length)
+  interval = (closest + (length - closest) * rng.float().powi(2)) / fastest
   var painter = lane(
     Boom.even(width, sections),
     start,
-    2.0 * (distance + furthest_skip + 2.0 * length),
+    distance + furthest_skip + 2.0 * length + width / 2.0,
     rng.below(2) == 0,
   )
   painter.begin_timed(Pose { ..start, heading: heading + in_first_2_m }, 0.0, timing)
@@ -224,4 +235,21 @@ test "no jitter within README.md's limit switches a section off in a lane of fre
 
     if metres >= 0.25 { expect not commands.has(false) }
   }
+}
+
+test "nor does it when an end sees both its own trail and a row of the earlier pass" {
+  (jitter, _) = readme_limit(
+    Timing { ..slow_opening, opening_delay: 0.0, shutting_delay: 0.0, length: 2.0 },
+    0.5,
+    1.0,
+    1.0,
+  )
+  start = pose(0.0505, F64(each(0..10)) / 100.0, 0.0)
+  var painter = lane(Boom.even(36.0, 72), start, 20.0, is_treated_on_right: false)
+  painter.jump_to(start)
+  for (metres, heading) in [(3.0, jitter), (4.75, jitter), (4.999, jitter), (5.001, -jitter)] {
+    painter.move_to(Pose { ..ahead_of(start, metres), heading }, [true; 72])
+  }
+
+  expect painter.sections_wanted(LookAhead { length: 2.0 }) == [true; 72]
 }
