@@ -1,7 +1,7 @@
 # Notes
 
 ## Open questions about the spec
-None.
+- **What should follow a jump with a false heading?** A jump may turn as it likes, so the true poses after it are false fixes for up to 2 s, while the gates keep their last commands. The swing back is then painted. A false position that ends a gap locks true poses out too. Should a few refused poses that agree with each other count as a jump?
 
 ## Rules that must always hold
 1. Consecutive strips, and the strips of neighbouring sections, meet with no gap and no false overlap, beyond the rounding that's described below.

@@ -126,7 +126,7 @@ Each delay is from 0 to 10 s, and each command comes early by its own, at the sp
 
 **A bad signal.** A pose more than `longest_gap` after the last is a jump, which paints nothing. It commands every section off if the straight line from the last accepted pose works out at under 0.25 m/s, and otherwise repeats the last commands. Any other pose fails with `false_fix` if it's too far for `top_speed`, or if its heading has turned both by more than 20 degrees and faster than 90 degrees a second, the short way round from the last accepted pose. A time that goes back or isn't finite fails with `bad_time`, except in switching off, and so does a second pose at one time. After either, carry on with the next pose. A jump beyond the grid's range fails with `too_far`.
 
-**A smaller error in the heading is still painted,** as a swing of the boom there and back. The map then shows that ground as doubled, and sections can go off over it. Errors of up to 20 degrees always get through, and of up to 90 with poses a second apart. Jumps and untimed moves may turn as they like.
+**A smaller error in the heading is still painted,** as a swing of the boom there and back. The map then shows that ground as doubled, and sections can go off over it. Errors of up to 20 degrees always get through, and of up to 90 with poses a second apart. Jumps and untimed moves may turn as they like. So after a jump with a false heading, true poses are refused for up to 2 s, and the gates keep their last commands.
 
 **A false time far ahead** is accepted as a jump, and then every true time fails with `bad_time`, except in switching off. The way out is to call `begin_timed` again, which starts a new clock and keeps the map. It takes every gate to be shut and the master switch to be off, so shut the gates, and then switch it on again.
 

@@ -66,3 +66,10 @@ test "just the turns that are both large and fast are refused, and they change n
     expect painter.totals() == twin.totals() and painter.pose == twin.pose
   }
 }
+
+test "after a jump with a false heading, true poses are refused until it could have turned back" {
+  var painter = spreading_until(100)
+  expect painter.drive_to(pose(50.0, 75.0, 170.0), 13.0) == all_on
+  for tick in 131..=148 { expect go_north(edit painter, tick, tick) fails :false_fix }
+  expect go_north(edit painter, 149, 149) succeeds
+}
