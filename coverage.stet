@@ -217,15 +217,20 @@ pub fn Painter.drive_to(edit self, pose: Pose, time: F64) -> List<Bool> fails Pr
 
   // A jump starts a wait, as beginning does. It ends at the first pose that's 25 cm away, and until
   // then no section comes on.
-  claim if succeeds and old @drive is some(last) and @drive is some(now) {
-    goes_on = last.waiting_at is some(start) and not is_as_far_as(0.25, start, pose)
+  spec is_still_near =
+    (old @drive)?.waiting_at is some(start) and not is_as_far_as(0.25, start, pose)
+
+  claim if succeeds {
     identical(
-      now.waiting_at,
-      if jumps { some(pose) } else if goes_on { last.waiting_at } else { none },
+      @drive?.waiting_at,
+      if jumps { some(pose) } else if is_still_near { (old @drive)?.waiting_at } else { none },
     )
-      and every section, is_on in result {
-        if is_on and (jumps or goes_on) { last.commands()[section] }
-      }
+  }
+
+  claim if succeeds and @drive?.waiting_at is not none and old @drive is some(last) {
+    every section, is_on in result {
+      if is_on { last.commands()[section] }
+    }
   }
 
   // Each cell of the field is treated once more for each strip that covers it in each leg of a

@@ -176,6 +176,12 @@ fn Drive.next_change(self, from: F64, until: F64) -> F64 {
 }
 
 pub fn Drive.jump_to(edit self, fix: Fix) {
+  claim if fix.is_as_fast_as(0.25, (old self).last_fix()) {
+    @commands() == (old self).commands()
+  } else {
+    not @commands().has(true)
+  }
+
   @time = fix.time
   if is_standing(@speedometer.latest, fix) { @command_all_off() }
   @speedometer = Speedometer.new(fix)
@@ -187,6 +193,11 @@ pub fn Drive.jump_to(edit self, fix: Fix) {
 pub fn Drive.move_to(edit self, fix: Fix, judge: fn(LookAhead) -> List<Verdict>) {
   claim @is_master_on == old @is_master_on
   claim if @commands().has(true) { @is_moving() }
+  claim if @waiting_at is not none {
+    every section, is_on in @commands() {
+      if is_on { (old self).commands()[section] }
+    }
+  }
 
   @speedometer.follow(fix)
   @time = fix.time
