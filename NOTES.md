@@ -1,8 +1,5 @@
 # Notes
 
-## Open questions about the spec
-- **What should follow a jump with a false heading?** A jump may turn as it likes, so the true poses after it are false fixes for up to 2 s, while the gates keep their last commands. The swing back is then painted. A false position that ends a gap locks true poses out too. Should a few refused poses that agree with each other count as a jump?
-
 ## Rules that must always hold
 1. Consecutive strips, and the strips of neighbouring sections, meet with no gap and no false overlap, beyond the rounding that's described below.
 2. All the ground that a section sweeps while it's on is painted, even in a tight turn, and no other ground is.
@@ -62,5 +59,6 @@
 - A jump's speed is the straight line from the last accepted pose, over the time between them. Under 0.25 m/s it commands every section off at its own time, and otherwise it repeats the last commands.
 - After the beginning or a jump, no section that's off is commanded on until the boom's middle has first got 25 cm from that pose, with the master switch on or off. Sections that are on are judged as usual.
 - A pose that isn't a jump is a false fix if it's beyond the top speed's reach, or if its heading has turned both by more than 20 degrees and faster than 90 degrees a second. That's measured the short way round, from the last accepted pose. Untimed moves may turn as they like.
+- Refused poses never count as a jump, however many of them agree with each other.
 - The limits on gaps, standing, that wait and false fixes allow for the rounding of the numbers given.
 - A time that isn't finite or is earlier than the last accepted one is refused, and so is a pose at the last pose's time. But switching off with such a time is accepted, and counts as given at the last accepted one. A pose and the master switch may share a time.
