@@ -3,7 +3,7 @@ import coverage { Boom, Field, GroundAhead, LookAhead, Painter, Point, Pose }
 import math { pi }
 import random
 import ../ground/shapes { rectangle }
-import ./driving { ahead_of, degrees_per_metre, pose, square_job, turned }
+import ./driving { ahead_of, degrees_per_metre, pose, square_job, turned, wide_job }
 
 const all_off = [false; 4]
 
@@ -117,6 +117,18 @@ test "the course is measured again after 25 cm, and no sooner" {
 
   painter.move_to(pose(10.0, 9.75, 0.0), all_off)
   expect is_looking_back(painter)
+}
+
+test "after a jump, the course is first measured at 25 cm to within rounding" {
+  var painter = wide_job()
+  look = LookAhead { length: 1.0 }
+  painter.jump_to(pose(50.0, 0.0, 0.0))
+  painter.move_to(pose(50.0, 64.1, 0.0), [true; 12])
+  painter.jump_to(pose(50.0, 64.1, 0.0))
+  painter.move_to(pose(50.0, 63.86, 0.0), [false; 12])
+  expect painter.sections_wanted(look) == [true; 12]
+  painter.move_to(pose(50.0, 63.85, 0.0), [false; 12])
+  expect painter.sections_wanted(look) == [false; 12]
 }
 
 test "after a change of direction, the course lags by no more than 50 cm" {

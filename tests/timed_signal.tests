@@ -161,3 +161,32 @@ test "a move whose arc leaves the grid after a gate has changed paints none of i
   finish(edit painter, 27)
   expect once_and_repeated(painter) == ((624 - 205) * 360, 0)
 }
+
+test "a false fix doesn't move the clock, so switching off just before it counts as given" {
+  var painter = spreading_until(100)
+  expect painter.drive_to(pose(90.0, 60.5, 0.0), 10.1) fails :false_fix
+  painter.set_master(false, 10.04)
+  _ = go_north(edit painter, 102, 140)
+  expect runs(painter, :once) == [(167, 625)]
+  expect once_and_repeated(painter) == (164_880, 0)
+}
+
+test "switching off with a time far ahead moves the clock, until timed driving begins again" {
+  var painter = spreading_until(100)
+  painter.set_master(false, 1000.0)
+  expect go_north(edit painter, 101, 101) fails :bad_time
+  painter.begin_timed(northward(102), 10.2, slow_opening)
+  painter.set_master(true, 10.2)
+  expect painter.drive_to(northward(103), 10.3) == all_on
+  expect once_and_repeated(painter) == (155_880, 0)
+}
+
+test "after a jump to a false position, true poses are refused for another longest gap" {
+  var painter = spreading_until(60)
+  expect painter.drive_to(pose(50.0, 152.5, 0.0), 8.5) == all_on
+  for tick in 86..=105 { expect go_north(edit painter, tick, tick) fails :false_fix }
+  answers = go_north(edit painter, 106, 140)
+  expect answers.all(answer => answer == all_on)
+  expect runs(painter, :once) == [(167, 400), (630, 800)]
+  expect once_and_repeated(painter) == (145_080, 0)
+}

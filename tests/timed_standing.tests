@@ -128,3 +128,9 @@ test "as it stops, creeps, reverses and jumps, a section is on just when the rul
     expect painter.drive_to(ahead_of(start, F64(place) * unit), epoch + F64(now) * beat) == [is_on]
   }
 }
+
+test "a stop just after a jump commands every section off at once, since speed starts afresh" {
+  var painter = spreading_until(100)
+  expect painter.drive_to(pose(50.0, 75.0, 0.0), 13.0) == all_on
+  expect painter.drive_to(pose(50.0, 75.0, 0.0), 13.1) == all_off
+}

@@ -1,8 +1,10 @@
 // A zone that's marked during a job is outside the field from then on.
-import coverage { Boom, Field, LookAhead, Painter, Point, Problem, Totals }
+import coverage { Boom, Field, LookAhead, Painter, Point, Problem, Timing, Totals }
 import ../ground/shapes { rectangle }
 import ./driving { pose, treatment, wide_job }
-import ./timed { all_off, all_on, go_north, once_and_repeated, slow_opening, switched_on }
+import ./timed {
+  all_off, all_on, go_north, once_and_repeated, slow_opening, switched_on, timed_job,
+}
 
 const wet_patch = rectangle(20.0, 100.0, 80.0, 120.0)
 
@@ -125,4 +127,26 @@ test "treated and doubled ground in a zone leaves its own count" {
     == Totals { field: 1_880_000, untreated: 1_556_000, once: 306_000, repeated: 18_000 }
   expect painter.doubled_patches().map(patch => patch.cells) == [18_000]
   expect treatment(painter, 50.0, each(105.0, 111.0, 115.0)) is none
+}
+
+// It takes half of the sixth section's width, and half of the seventh's.
+const nest = rectangle(48.5, 100.0, 51.5, 103.0)
+
+test "a zone that takes half of a section's width is spread over" {
+  var painter = timed_job(slow_opening)
+  painter.mark_zone(nest)
+  painter.set_master(true, 0.0)
+  answers = go_north(edit painter, 1, 300)
+  expect answers.all(answer => answer == all_on)
+  expect painter.totals().field == 1_999_100 and once_and_repeated(painter) == (514_980, 0)
+}
+
+test "with an outside limit of 0, a small zone switches off just the sections that touch it" {
+  var painter = timed_job(Timing { ..slow_opening, outside_limit: 0 })
+  painter.mark_zone(nest)
+  painter.set_master(true, 0.0)
+  answers = go_north(edit painter, 1, 300)
+  for at, answer in answers {
+    expect answer == List.filled_by(12, section => 1 + at != 174 or section is not 5 | 6)
+  }
 }
