@@ -11,12 +11,13 @@ import ./ground/grid as grids { Grid }
 import ./ground/problem
 import ./machine/boom as booms { Sweep, check_pose }
 import ./machine/course { Course }
-import ./machine/drive as drives { Drive, Leg }
+import ./machine/drive { Drive, Leg }
 import ./machine/fix { Fix }
 import ./machine/motion { Motion, is_as_far_as }
 import ./machine/painting { are_nested, paint, passes_over, times, times_after }
 import ./machine/survey { is_survey_of, sees_no, sees_only, survey }
 import ./machine/switching { Verdict, verdict_on }
+import ./machine/timing as timings { look_of }
 import ./raster/cells { Cell, all_cells }
 import ./raster/clusters { Cluster }
 import ./raster/tiles { Bitmap }
@@ -29,7 +30,7 @@ pub type Percent = switching.Percent
 pub type Point = grids.Point
 pub type Pose = motion.Pose
 pub type Problem = problem.Problem
-pub type Timing = drives.Timing
+pub type Timing = timings.Timing
 
 // How often a cell of the field has been treated.
 pub type Treatment = untreated | once | repeated
@@ -168,7 +169,7 @@ pub fn Painter.begin_timed(edit self, pose: Pose, time: F64, timing: Timing) fai
   check_pose(@boom, @field.grid, pose)
 
   // A length that `sections_wanted` would refuse here is a bad setting.
-  _ = sweep_along(Course.straight_from(pose), pose, drive.look(0.0), @boom, @field.grid)
+  _ = sweep_along(Course.straight_from(pose), pose, look_of(timing, 0.0), @boom, @field.grid)
   @jump_to(pose)
   @drive = drive
 }
@@ -200,7 +201,7 @@ pub fn Painter.drive_to(edit self, pose: Pose, time: F64) -> List<Bool> fails Pr
 
   spec jumps = old @drive is some(earlier) and earlier.is_jump(Fix { pose, time })
   spec is_at_speed =
-    old @drive is some(previous) and Fix { pose, time }.is_as_fast_as(0.25, previous.last_fix())
+    old @drive is some(previous) and Fix { pose, time }.is_as_fast_as(0.25, previous.last_fix)
 
   // With the master switch off, or the machine standing, no section is commanded on.
   claim if succeeds and result.has(true) {

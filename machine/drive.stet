@@ -2,44 +2,19 @@
 import ../ground/problem { Problem }
 import ./course { least_move }
 import ./fix { Fix }
-import ./gate { Delays, Gate }
+import ./gate { Gate }
 import ./motion { Pose, is_as_far_as }
 import ./planning { most_lag, moves_in_view }
+import ./signal
 import ./speedometer { Pace, Speedometer, is_standing }
-import ./switching { LookAhead, Percent, Verdict }
-
-const longest_delay = 10.0
-
-// No machine turns by more degrees a second than this. Jitter between close poses can seem to, so a
-// turn of up to `small_turn` degrees is believed however fast it is.
-const top_turn_rate = 90.0
-const small_turn = 20.0
+import ./switching { LookAhead, Verdict }
+import ./timing as timings { Timing, look_of }
 
 // Delays that are a whole number of moves apart can seem to be this much of a move further.
 const lag_rounding = 0.001
 
-// The settings for timed driving, in seconds and metres. The delays are from a command until a gate
-// starts or stops spreading. `length` and the two limits are as in a LookAhead.
-pub data Timing {
-  opening_delay: F64,
-  shutting_delay: F64,
-  length: F64,
-  treated_limit: Percent = 50,
-  outside_limit: Percent = 50,
-  top_speed: F64,
-  longest_gap: F64,
-}
-
-fn Timing.check(self) {
-  if not (is_delay(@opening_delay) and is_delay(@shutting_delay)) { fail Problem.bad_delay }
-  if not is_positive(@top_speed) { fail Problem.bad_top_speed }
-  if not is_positive(@longest_gap) { fail Problem.bad_longest_gap }
-}
-
-fn is_delay(seconds: F64) -> Bool { 0.0 <= seconds <= longest_delay }
-fn is_positive(number: F64) -> Bool { number > 0.0 and number.is_finite() }
-
-// `time` is the last one that was accepted, of a pose or of the master switch.
+// `time` is the last one that was accepted. It's that of `last_fix`, unless the master switch has
+// been set since.
 //
 // `waiting_at` is the pose of the beginning or the last jump, until the boom's middle has first got
 // far enough from it to have a course. Before that, noise can pass for speed, and reverse for
@@ -47,6 +22,7 @@ fn is_positive(number: F64) -> Bool { number > 0.0 and number.is_finite() }
 pub type Drive {
   timing: Timing,
   time: F64,
+  pub readonly last_fix: Fix,
   speedometer: Speedometer,
   pub readonly waiting_at: Pose?,
   pub readonly is_master_on: Bool,
@@ -60,31 +36,20 @@ pub fn Drive.new(timing: Timing, sections: Int, start: Fix) -> Drive {
 
   timing.check()
   if not start.time.is_finite() { fail Problem.bad_time }
-  gate = Gate.shut(Delays { opening: timing.opening_delay, shutting: timing.shutting_delay })
   Drive {
     timing,
     time: start.time,
+    last_fix: start,
     speedometer: Speedometer.new(start),
     waiting_at: start.pose,
     is_master_on: false,
-    gates: List.filled(sections, gate),
+    gates: List.filled(sections, Gate.shut(timing.delays())),
   }
 }
 
 pub fn Drive.commands(self) -> List<Bool> { @gates.map(gate => gate.is_on) }
 
 pub spec fn Drive.is_moving(self) -> Bool { @speedometer.pace() is not none }
-
-pub spec fn Drive.last_fix(self) -> Fix { @speedometer.latest }
-
-pub fn Drive.look(self, skip: F64) -> LookAhead {
-  LookAhead {
-    length: @timing.length,
-    skip,
-    treated_limit: @timing.treated_limit,
-    outside_limit: @timing.outside_limit,
-  }
-}
 
 pub fn Drive.set_master(edit self, is_on: Bool, time: F64) {
   spec is_good = time.is_finite() and time >= old @time
@@ -106,20 +71,12 @@ fn Drive.is_good_time(self, time: F64) -> Bool { time.is_finite() and time >= @t
 
 // Fails unless `fix` can be the next one, as a move or as a jump.
 pub fn Drive.check(self, fix: Fix) {
-  if not @is_good_time(fix.time) or fix.time == @speedometer.latest.time { fail Problem.bad_time }
+  if not @is_good_time(fix.time) or fix.time == @last_fix.time { fail Problem.bad_time }
   if not fix.pose.is_finite() { fail Problem.not_finite }
-  if not @is_jump(fix) and @is_out_of_reach(fix) { fail Problem.false_fix }
+  if signal.is_false_fix(@last_fix, fix, @timing) { fail Problem.false_fix }
 }
 
-fn Drive.is_out_of_reach(self, fix: Fix) -> Bool {
-  last = @speedometer.latest
-  fix.is_faster_than(@timing.top_speed, last)
-    or (fix.turns_more_than(small_turn, last) and fix.turns_faster_than(top_turn_rate, last))
-}
-
-pub fn Drive.is_jump(self, fix: Fix) -> Bool {
-  fix.is_later_than(@timing.longest_gap, @speedometer.latest)
-}
+pub fn Drive.is_jump(self, fix: Fix) -> Bool { signal.is_jump(@last_fix, fix, @timing) }
 
 // A part of a move during which no gate starts or stops spreading.
 pub data Leg { from: Fix, to: Fix, spreading: List<Bool> }
@@ -140,13 +97,13 @@ pub fn Drive.legs_to(self, fix: Fix) -> List<Leg> {
   // The legs lead from the last fix to this one, each from the very pose where the one before
   // ended.
   claim every at in 1..result.size { identical(result[at].from, result[at - 1].to) }
-  claim if @speedometer.latest.time < fix.time {
+  claim if @last_fix.time < fix.time {
     result.size > 0
-      and identical(result[0].from, @speedometer.latest)
+      and identical(result[0].from, @last_fix)
       and identical(result[result.size - 1].to, fix)
   }
 
-  start = @speedometer.latest
+  start = @last_fix
   var legs = List<Leg>(), from = start
   while from.time < fix.time {
     invariant if legs.is_empty() {
@@ -176,14 +133,15 @@ fn Drive.next_change(self, from: F64, until: F64) -> F64 {
 }
 
 pub fn Drive.jump_to(edit self, fix: Fix) {
-  claim if fix.is_as_fast_as(0.25, (old self).last_fix()) {
+  claim if fix.is_as_fast_as(0.25, (old self).last_fix) {
     @commands() == (old self).commands()
   } else {
     not @commands().has(true)
   }
 
   @time = fix.time
-  if is_standing(@speedometer.latest, fix) { @command_all_off() }
+  if is_standing(@last_fix, fix) { @command_all_off() }
+  @last_fix = fix
   @speedometer = Speedometer.new(fix)
   @waiting_at = fix.pose
 }
@@ -199,8 +157,9 @@ pub fn Drive.move_to(edit self, fix: Fix, judge: fn(LookAhead) -> List<Verdict>)
     }
   }
 
-  @speedometer.follow(fix)
   @time = fix.time
+  @last_fix = fix
+  @speedometer.follow(fix)
   if @waiting_at is some(start) and is_as_far_as(least_move, start, fix.pose) { @waiting_at = none }
   wanted = if @is_master_on and @speedometer.pace() is some(pace) {
     @plan(pace, judge)
@@ -228,7 +187,7 @@ fn Drive.plan(self, pace: Pace, judge: fn(LookAhead) -> List<Verdict>) -> List<B
       later + F64(at - lag) * max(step, pace.interval)
     }
 
-    judge(@look(pace.speed * seconds))
+    judge(look_of(@timing, pace.speed * seconds))
   })
 
   quick = @timing.opening_delay < @timing.shutting_delay

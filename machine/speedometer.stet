@@ -14,7 +14,7 @@ const gaps_kept = 5
 pub data Pace { speed: F64, interval: F64 }
 
 // `earlier` goes back to the last fix that's a baseline before `latest`, or else to the start.
-pub type Speedometer { pub readonly latest: Fix, earlier: Deque<Fix>, gaps: List<F64> }
+pub type Speedometer { latest: Fix, earlier: Deque<Fix>, gaps: List<F64> }
 
 pub fn Speedometer.new(start: Fix) -> Speedometer {
   Speedometer { latest: start, earlier: Deque(), gaps: [] }
