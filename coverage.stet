@@ -13,7 +13,7 @@ import ./machine/boom as booms { Sweep, check_pose }
 import ./machine/course { Course }
 import ./machine/drive { Drive, Leg }
 import ./machine/fix { Fix }
-import ./machine/motion { Motion, is_as_far_as }
+import ./machine/motion { is_as_far_as }
 import ./machine/painting { are_nested, paint, passes_over, times, times_after }
 import ./machine/survey { is_survey_of, sees_no, sees_only, survey }
 import ./machine/switching { Verdict, verdict_on }
@@ -102,12 +102,13 @@ pub fn Painter.move_to(edit self, pose: Pose, sections_on: [Bool]) fails Problem
   claim succeeds
     == (sections_on.size == @boom.sections()
       and (check_pose(@boom, @field.grid, pose) succeeds)
-      and (not sections_on.has(true) or ((old self).sweep_to(pose) succeeds)))
+      and (not sections_on.has(true)
+        or (Sweep.between(@boom, @field.grid, old @pose, pose) succeeds)))
 
   // Each cell of the field is treated once more for each strip that covers it, of the sections that
   // are on.
   claim if succeeds and sections_on.has(true) {
-    (old self).sweep_to(pose) returns sweep and every cell: Cell {
+    Sweep.between(@boom, @field.grid, old @pose, pose) returns sweep and every cell: Cell {
       passes = passes_over(cell, sweep, sweep.pieces, sections_on)
       times(@treated, @doubled, cell)
         == times_after(passes, @field.cells, old @treated, old @doubled, cell)
@@ -121,24 +122,13 @@ pub fn Painter.move_to(edit self, pose: Pose, sections_on: [Bool]) fails Problem
   if sections_on.size != @boom.sections() { fail Problem.wrong_section_count }
   check_pose(@boom, @field.grid, pose)
   if sections_on.has(true) {
-    paint(@sweep_to(pose), sections_on, @field.cells, edit @treated, edit @doubled)
+    sweep = Sweep.between(@boom, @field.grid, @pose, pose)
+    paint(sweep, sections_on, @field.cells, edit @treated, edit @doubled)
   }
 
   @course.follow(pose, @boom.width)
   @drive = none
   @pose = pose
-}
-
-fn Painter.sweep_to(self, pose: Pose) -> Sweep {
-  claim if succeeds { result.leads(@boom, @field.grid, @pose, pose) }
-
-  sweep_between(@pose, pose, @boom, @field.grid)
-}
-
-fn sweep_between(from: Pose, to: Pose, boom: Boom, grid: Grid) -> Sweep {
-  claim if succeeds { result.leads(boom, grid, from, to) }
-
-  Sweep.new(boom, grid, from, to, Motion.between(from, to))
 }
 
 // Puts the boom somewhere else and paints nothing, as after a gap in the stream of positions.
@@ -169,7 +159,7 @@ pub fn Painter.begin_timed(edit self, pose: Pose, time: F64, timing: Timing) fai
   check_pose(@boom, @field.grid, pose)
 
   // A length that `sections_wanted` would refuse here is a bad setting.
-  _ = sweep_along(Course.straight_from(pose), pose, look_of(timing, 0.0), @boom, @field.grid)
+  _ = Course.straight_from(pose).sweep_ahead(@boom, @field.grid, pose, look_of(timing, 0.0))
   @jump_to(pose)
   @drive = drive
 }
@@ -276,7 +266,7 @@ spec fn passes_in_legs(cell: Cell, legs: [Leg], count: Int, boom: Boom, grid: Gr
   if not (0 < count <= legs.size) { return 0 }
   leg = legs[count - 1]
   earlier = passes_in_legs(cell, legs, count - 1, boom, grid)
-  if sweep_of(leg, boom, grid) returns some(sweep) {
+  if leg.sweep(boom, grid) returns some(sweep) {
     earlier + passes_over(cell, sweep, sweep.pieces, leg.spreading)
   } else {
     earlier
@@ -294,7 +284,7 @@ fn Painter.paint_legs(edit self, legs: [Leg]) {
   }
 
   // Any leg's arc may leave the grid, so they're all laid out before one is painted.
-  sweeps = legs.map(leg => sweep_of(leg, @boom, @field.grid))
+  sweeps = legs.map(leg => leg.sweep(@boom, @field.grid))
   for at, leg in legs {
     invariant every cell: Cell {
       passes = passes_in_legs(cell, legs, at, @boom, @field.grid)
@@ -306,12 +296,6 @@ fn Painter.paint_legs(edit self, legs: [Leg]) {
       paint(sweep, leg.spreading, @field.cells, edit @treated, edit @doubled)
     }
   }
-}
-
-// Returns none if there's nothing to paint.
-fn sweep_of(leg: Leg, boom: Boom, grid: Grid) -> Sweep? {
-  if not leg.spreading.has(true) { return none }
-  sweep_between(leg.from.pose, leg.to.pose, boom, grid)
 }
 
 // A look that leaves the grid is taken to be outside the field. Refusing its pose would lose ground
@@ -403,16 +387,8 @@ fn Painter.sweep_ahead(self, look: LookAhead) -> Sweep {
   // With no skip, the ground ahead starts at the very corners where the last move's strips ended.
   claim if succeeds and look.skip == 0.0 { result.starts_at(@boom, @field.grid, @pose) }
 
-  sweep_along(@course, @pose, look, @boom, @field.grid)
+  @course.sweep_ahead(@boom, @field.grid, @pose, look)
 }
-
-fn sweep_along(course: Course, pose: Pose, look: LookAhead, boom: Boom, grid: Grid) -> Sweep {
-  if not (is_distance(look.length) and is_distance(look.skip)) { fail Problem.bad_look_ahead }
-  (from, to, motion) = course.stretch(pose, look.skip, max(look.length, grid.cell_size))
-  Sweep.new(boom, grid, from, to, motion)
-}
-
-fn is_distance(metres: F64) -> Bool { metres >= 0.0 and metres.is_finite() }
 
 // Takes constant time.
 pub fn Painter.totals(self) -> Totals {

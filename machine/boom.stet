@@ -119,6 +119,13 @@ pub proof fn moves_share_their_seams(
   }
 }
 
+// The sweep of a move, which turns at a steady rate, the short way round.
+pub fn Sweep.between(boom: Boom, grid: Grid, from: Pose, to: Pose) -> Sweep {
+  claim if succeeds { result.leads(boom, grid, from, to) }
+
+  Sweep.new(boom, grid, from, to, Motion.between(from, to))
+}
+
 // Follows `motion`, which has to lead from `from` to `to`.
 pub fn Sweep.new(boom: Boom, grid: Grid, from: Pose, to: Pose, motion: Motion) -> Sweep {
   claim if succeeds { result.leads(boom, grid, from, to) }

@@ -1,6 +1,10 @@
 // Predicts where the boom is going from where it has just been.
 import math { tau }
+import ../ground/grid { Grid }
+import ../ground/problem { Problem }
+import ./boom { Boom, Sweep }
 import ./motion { Motion, Pose }
+import ./switching { LookAhead }
 import ./trail { Mark, Trail }
 
 // The course is measured again after this many metres, and never over less. Noise in the positions
@@ -58,17 +62,21 @@ fn Course.measure(edit self, half_width: F64) {
   @measured = @latest
 }
 
-// Holds the course from `pose` for `skip` metres and then `length` more. Returns the two ends of
-// that second part, and the motion between them.
-pub fn Course.stretch(self, pose: Pose, skip: F64, length: F64) -> (Pose, Pose, Motion) {
+// The ground that a look covers, if the boom holds this course from `pose`.
+pub fn Course.sweep_ahead(self, boom: Boom, grid: Grid, pose: Pose, look: LookAhead) -> Sweep {
+  if not (is_distance(look.length) and is_distance(look.skip)) { fail Problem.bad_look_ahead }
+
   // With no skip it starts at the very pose where the last strip ended, so it has none of its
   // cells.
-  from = if skip == 0.0 { pose } else { pose.after(@per_metre.scaled(skip)) }
+  from = if look.skip == 0.0 { pose } else { pose.after(@per_metre.scaled(look.skip)) }
 
   // A second time round a circle would only count the same ground again.
-  motion = @per_metre.scaled(min(length, tau / @per_metre.turn.abs()))
-  (from, from.after(motion), motion)
+  length = min(max(look.length, grid.cell_size), tau / @per_metre.turn.abs())
+  motion = @per_metre.scaled(length)
+  Sweep.new(boom, grid, from, from.after(motion), motion)
 }
+
+fn is_distance(metres: F64) -> Bool { metres >= 0.0 and metres.is_finite() }
 
 // Which way the boom's middle is going, the furthest that it has got that way, and how many metres
 // it has come back since.

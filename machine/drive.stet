@@ -1,5 +1,7 @@
 // The state of timed driving: its clock, its master switch, and each section's gate.
+import ../ground/grid { Grid }
 import ../ground/problem { Problem }
+import ./boom { Boom, Sweep }
 import ./course { least_move }
 import ./fix { Fix }
 import ./gate { Gate }
@@ -80,6 +82,12 @@ pub fn Drive.is_jump(self, fix: Fix) -> Bool { signal.is_jump(@last_fix, fix, @t
 
 // A part of a move during which no gate starts or stops spreading.
 pub data Leg { from: Fix, to: Fix, spreading: List<Bool> }
+
+// Returns none if there's nothing to paint.
+pub fn Leg.sweep(self, boom: Boom, grid: Grid) -> Sweep? {
+  if not @spreading.has(true) { return none }
+  Sweep.between(boom, grid, @from.pose, @to.pose)
+}
 
 // Cuts the move to `fix` wherever a gate changes. The whole boom is cut there, so that neighbouring
 // sections still share their corners.
