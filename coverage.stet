@@ -11,8 +11,9 @@ import ./ground/grid as grids { Grid }
 import ./ground/problem
 import ./machine/boom as booms { Sweep, check_pose }
 import ./machine/course { Course }
-import ./machine/drive { Drive, Leg }
+import ./machine/drive { Drive }
 import ./machine/fix { Fix }
+import ./machine/legs { paint_legs, passes_in_legs }
 import ./machine/motion { is_as_far_as }
 import ./machine/painting { are_nested, paint, passes_over, times, times_after }
 import ./machine/survey { is_survey_of, sees_no, sees_only, survey }
@@ -241,7 +242,9 @@ pub fn Painter.drive_to(edit self, pose: Pose, time: F64) -> List<Bool> fails Pr
   before.check(fix)
   check_pose(@boom, @field.grid, pose)
   is_jump = before.is_jump(fix)
-  if not is_jump { @paint_legs(before.legs_to(fix)) }
+  if not is_jump {
+    paint_legs(before.legs_to(fix), @boom, @field.grid, @field.cells, edit @treated, edit @doubled)
+  }
 
   // Nothing fails from here on.
   var drive = @drive.take() else panic("timed driving has begun")
@@ -257,45 +260,6 @@ pub fn Painter.drive_to(edit self, pose: Pose, time: F64) -> List<Bool> fails Pr
   commands = drive.commands()
   @drive = drive
   commands
-}
-
-// How many strips cover a cell in the first `count` legs, of the sections that were spreading.
-spec fn passes_in_legs(cell: Cell, legs: [Leg], count: Int, boom: Boom, grid: Grid) -> Int {
-  claim result >= 0
-
-  if not (0 < count <= legs.size) { return 0 }
-  leg = legs[count - 1]
-  earlier = passes_in_legs(cell, legs, count - 1, boom, grid)
-  if leg.sweep(boom, grid) returns some(sweep) {
-    earlier + passes_over(cell, sweep, sweep.pieces, leg.spreading)
-  } else {
-    earlier
-  }
-}
-
-fn Painter.paint_legs(edit self, legs: [Leg]) {
-  claim if fails { identical(self, old self) }
-  claim if succeeds {
-    every cell: Cell {
-      passes = passes_in_legs(cell, legs, legs.size, @boom, @field.grid)
-      times(@treated, @doubled, cell)
-        == times_after(passes, @field.cells, old @treated, old @doubled, cell)
-    }
-  }
-
-  // Any leg's arc may leave the grid, so they're all laid out before one is painted.
-  sweeps = legs.map(leg => leg.sweep(@boom, @field.grid))
-  for at, leg in legs {
-    invariant every cell: Cell {
-      passes = passes_in_legs(cell, legs, at, @boom, @field.grid)
-      times(@treated, @doubled, cell)
-        == times_after(passes, @field.cells, old @treated, old @doubled, cell)
-    }
-
-    if sweeps[at] is some(sweep) {
-      paint(sweep, leg.spreading, @field.cells, edit @treated, edit @doubled)
-    }
-  }
 }
 
 // A look that leaves the grid is taken to be outside the field. Refusing its pose would lose ground

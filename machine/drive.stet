@@ -1,10 +1,9 @@
 // The state of timed driving: its clock, its master switch, and each section's gate.
-import ../ground/grid { Grid }
 import ../ground/problem { Problem }
-import ./boom { Boom, Sweep }
 import ./course { least_move }
 import ./fix { Fix }
 import ./gate { Gate }
+import ./legs { Leg, legs_between }
 import ./motion { Pose, is_as_far_as }
 import ./planning { most_lag, moves_in_view }
 import ./signal
@@ -80,65 +79,7 @@ pub fn Drive.check(self, fix: Fix) {
 
 pub fn Drive.is_jump(self, fix: Fix) -> Bool { signal.is_jump(@last_fix, fix, @timing) }
 
-// A part of a move during which no gate starts or stops spreading.
-pub data Leg { from: Fix, to: Fix, spreading: List<Bool> }
-
-// Returns none if there's nothing to paint.
-pub fn Leg.sweep(self, boom: Boom, grid: Grid) -> Sweep? {
-  if not @spreading.has(true) { return none }
-  Sweep.between(boom, grid, @from.pose, @to.pose)
-}
-
-// Cuts the move to `fix` wherever a gate changes. The whole boom is cut there, so that neighbouring
-// sections still share their corners.
-pub fn Drive.legs_to(self, fix: Fix) -> List<Leg> {
-  claim every leg in result {
-    leg.spreading.size == @gates.size and every section, gate in @gates {
-      every moment: F64 {
-        if leg.from.time <= moment < leg.to.time {
-          leg.spreading[section] == gate.is_spreading(moment)
-        }
-      }
-    }
-  }
-
-  // The legs lead from the last fix to this one, each from the very pose where the one before
-  // ended.
-  claim every at in 1..result.size { identical(result[at].from, result[at - 1].to) }
-  claim if @last_fix.time < fix.time {
-    result.size > 0
-      and identical(result[0].from, @last_fix)
-      and identical(result[result.size - 1].to, fix)
-  }
-
-  start = @last_fix
-  var legs = List<Leg>(), from = start
-  while from.time < fix.time {
-    invariant if legs.is_empty() {
-      identical(from, start)
-    } else {
-      identical(legs[0].from, start)
-        and identical(legs[legs.size - 1].to, from)
-        and (from.time < fix.time or identical(from, fix))
-    }
-
-    to = start.towards(fix, @next_change(from.time, fix.time))
-    legs.push(Leg { from, to, spreading: @gates.map(gate => gate.is_spreading(from.time)) })
-    from = to
-  }
-
-  legs
-}
-
-fn Drive.next_change(self, from: F64, until: F64) -> F64 {
-  claim if from < until { from < result <= until }
-  claim every gate in @gates { gate.is_steady(from, result) }
-
-  var next = until
-  for gate in @gates { next = gate.next_change(from, next) }
-
-  next
-}
+pub fn Drive.legs_to(self, fix: Fix) -> List<Leg> { legs_between(@last_fix, fix, @gates) }
 
 pub fn Drive.jump_to(edit self, fix: Fix) {
   claim if fix.is_as_fast_as(0.25, (old self).last_fix) {
