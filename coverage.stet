@@ -19,14 +19,15 @@ import ./machine/painting { are_nested, paint, passes_over, times, times_after }
 import ./machine/survey { is_survey_of, sees_no, sees_only, survey }
 import ./machine/switching { Verdict, verdict_on }
 import ./machine/timing as timings { look_of }
+import ./patches { patches_of }
 import ./raster/cells { Cell, all_cells }
-import ./raster/clusters { Cluster }
 import ./raster/tiles { Bitmap }
 
 pub type Boom = booms.Boom
 pub type Field = fields.Field
 pub type GroundAhead = switching.GroundAhead
 pub type LookAhead = switching.LookAhead
+pub type Patch = patches.Patch
 pub type Percent = switching.Percent
 pub type Point = grids.Point
 pub type Pose = motion.Pose
@@ -38,11 +39,6 @@ pub type Treatment = untreated | once | repeated
 
 // Numbers of cells. `Painter.area_of` turns one into square metres.
 pub data Totals { field: Int, untreated: Int, once: Int, repeated: Int }
-
-// Cells that were all missed, or all doubled, and that touch at their sides or corners. `area` is
-// in square metres. `inside` is the centre of one of the cells, which the middle of the bounding
-// box needn't be.
-pub data Patch { cells: Int, area: F64, south_west: Point, north_east: Point, inside: Point }
 
 // One machine's work on one field. It has a `drive` only during timed driving.
 pub type Painter {
@@ -376,25 +372,12 @@ pub fn Painter.totals(self) -> Totals {
 
 // The untreated ground, largest patch first. Patches under `min_area` square metres are left out.
 pub fn Painter.missed_patches(self, min_area: F64 = 0.0) -> List<Patch> fails Problem {
-  @patches_of(clusters.find(@field.cells, @treated), min_area)
+  patches_of(@field.cells, @treated, @field.grid, min_area)
 }
 
 // The same, for ground that was treated twice or more.
 pub fn Painter.doubled_patches(self, min_area: F64 = 0.0) -> List<Patch> fails Problem {
-  @patches_of(clusters.find(@doubled, Bitmap.new()), min_area)
-}
-
-fn Painter.patches_of(self, take found: List<Cluster>, min_area: F64) -> List<Patch> {
-  if min_area.is_nan() { fail Problem.bad_min_area }
-  found.retain(cluster => @area_of(cluster.cells) >= min_area)
-  found.sort_by_int(cluster => -cluster.cells)
-  found.map(cluster => Patch {
-    cells: cluster.cells,
-    area: @area_of(cluster.cells),
-    south_west: @field.grid.point_at(F64(cluster.west), F64(cluster.south)),
-    north_east: @field.grid.point_at(F64(cluster.east), F64(cluster.north)),
-    inside: @field.grid.point_at(F64(cluster.first_column) + 0.5, F64(cluster.south) + 0.5),
-  })
+  patches_of(@doubled, Bitmap.new(), @field.grid, min_area)
 }
 
 // The area of a number of cells, in square metres.
