@@ -5,14 +5,11 @@ import ./fix { Fix }
 import ./gate { Gate }
 import ./legs { Leg, legs_between }
 import ./motion { Pose, is_as_far_as }
-import ./planning { most_lag, moves_in_view }
+import ./planning { plan }
 import ./signal
-import ./speedometer { Pace, Speedometer, is_standing }
+import ./speedometer { Speedometer, is_standing }
 import ./switching { LookAhead, Verdict }
-import ./timing as timings { Timing, look_of }
-
-// Delays that are a whole number of moves apart can seem to be this much of a move further.
-const lag_rounding = 0.001
+import ./timing as timings { Timing }
 
 // `time` is the last one that was accepted. It's that of `last_fix`, unless the master switch has
 // been set since.
@@ -111,7 +108,7 @@ pub fn Drive.move_to(edit self, fix: Fix, judge: fn(LookAhead) -> List<Verdict>)
   @speedometer.follow(fix)
   if @waiting_at is some(start) and is_as_far_as(least_move, start, fix.pose) { @waiting_at = none }
   wanted = if @is_master_on and @speedometer.pace() is some(pace) {
-    @plan(pace, judge)
+    plan(@gates, @timing, pace, fix.time, judge)
   } else {
     List.filled(@gates.size, false)
   }
@@ -120,29 +117,4 @@ pub fn Drive.move_to(edit self, fix: Fix, judge: fn(LookAhead) -> List<Verdict>)
     gate.forget_before(fix.time)
     gate.command(wanted[section] and (gate.is_on or @waiting_at is none), fix.time)
   }
-}
-
-fn Drive.plan(self, pace: Pace, judge: fn(LookAhead) -> List<Verdict>) -> List<Bool> {
-  sooner = min(@timing.opening_delay, @timing.shutting_delay)
-  later = max(@timing.opening_delay, @timing.shutting_delay)
-  lag = ((later - sooner) / pace.interval - lag_rounding).ceil().to_int_clamped(0, most_lag)
-
-  // The moves between the two delays are squeezed to fit, so that one look is exactly at each.
-  step = (later - sooner) / F64(max(lag, 1))
-  looks = List.filled_by(moves_in_view(lag), at => {
-    seconds = if at < lag {
-      sooner + F64(at) * step
-    } else {
-      later + F64(at - lag) * max(step, pace.interval)
-    }
-
-    judge(look_of(@timing, pace.speed * seconds))
-  })
-
-  quick = @timing.opening_delay < @timing.shutting_delay
-  List.filled_by(@gates.size, section => {
-    gate = @gates[section]
-    pending = if gate.is_on == quick { none } else { some(F64(lag) - (@time - gate.since) / step) }
-    planning.plan(looks.map(look => look[section]), quick, lag, pending)
-  })
 }
