@@ -14,8 +14,9 @@ import ./machine/course { Course }
 import ./machine/drive { Drive }
 import ./machine/fix { Fix }
 import ./machine/legs { paint_legs, passes_in_legs }
-import ./machine/motion { is_as_far_as }
+import ./machine/motion
 import ./machine/painting { are_nested, paint, passes_over, times, times_after }
+import ./machine/rounding { Measure }
 import ./machine/survey { is_survey_of, sees_no, sees_only, survey }
 import ./machine/switching { Verdict, verdict_on }
 import ./machine/timing as timings { look_of }
@@ -187,8 +188,8 @@ pub fn Painter.drive_to(edit self, pose: Pose, time: F64) -> List<Bool> fails Pr
   claim @drive?.is_master_on == (old @drive)?.is_master_on
 
   spec jumps = old @drive is some(earlier) and earlier.is_jump(Fix { pose, time })
-  spec is_at_speed =
-    old @drive is some(previous) and Fix { pose, time }.is_as_fast_as(0.25, previous.last_fix)
+  spec is_at_speed = old @drive is some(previous)
+    and Measure.speed(previous.last_fix, Fix { pose, time }).reaches(0.25)
 
   // With the master switch off, or the machine standing, no section is commanded on.
   claim if succeeds and result.has(true) {
@@ -206,7 +207,7 @@ pub fn Painter.drive_to(edit self, pose: Pose, time: F64) -> List<Bool> fails Pr
   // A jump starts a wait, as beginning does. It ends at the first pose that's 25 cm away, and until
   // then no section comes on.
   spec is_still_near =
-    (old @drive)?.waiting_at is some(start) and not is_as_far_as(0.25, start, pose)
+    (old @drive)?.waiting_at is some(start) and not Measure.metres(start, pose).reaches(0.25)
 
   claim if succeeds {
     identical(

@@ -4,18 +4,16 @@ import ../ground/grid { Grid }
 import ../ground/problem { Problem }
 import ./boom { Boom, Sweep }
 import ./motion { Motion, Pose }
+import ./rounding { Measure, radius_share, stray_metres }
 import ./switching { LookAhead }
 import ./trail { Mark, Trail }
 
 // The course is measured again after this many metres, and never over less. Noise in the positions
 // of a machine that's creeping or standing would point it in a new direction each time.
-pub const least_move = 0.25
+const least_move = 0.25
 
 // No tractor steers on a radius of under this many metres, so a tighter turn is one on the spot.
 const tightest_steering = 2.0
-
-// Rounding can make a slide or a turn on the spot seem to go back, but not by this many metres.
-const rounding = 0.000_001
 
 // `per_metre` is the last motion that was measured, which ended at `measured`.
 pub type Course { latest: Mark, trail: Trail, gear: Gear, measured: Mark, per_metre: Motion }
@@ -41,12 +39,25 @@ pub fn Course.follow(edit self, pose: Pose, boom_width: F64) {
     @measured = turning_point
   }
 
-  if @latest.has_moved(least_move, @measured, half_width) { @measure(half_width) }
+  if @can_measure_from(@measured, half_width) { @measure(half_width) }
+}
+
+// Whether the boom's middle has got far enough from the start for there to be a course.
+pub fn has_moved_off(start: Pose, pose: Pose) -> Bool {
+  Measure.metres(start, pose).reaches(least_move)
+}
+
+// Timed driving may open a gate as soon as the boom has moved off, so the first course is measured
+// by then. That alone allows for rounding here. If later measurements did too, some would come a
+// pose sooner, and look at other ground.
+fn Course.can_measure_from(self, earlier: Mark, half_width: F64) -> Bool {
+  @latest.metres_from(earlier, half_width) >= least_move
+    or (earlier.is_first() and has_moved_off(earlier.pose, @latest.pose))
 }
 
 fn Course.measure(edit self, half_width: F64) {
   earlier = @trail.far_behind(@latest, half_width) else {
-    if not @latest.has_moved(least_move, @trail.start, half_width) { return }
+    if not @can_measure_from(@trail.start, half_width) { return }
     @trail.start
   }
 
@@ -55,7 +66,7 @@ fn Course.measure(edit self, half_width: F64) {
   furthest = max(at_middle, moved.turn.abs() * half_width)
 
   // The middle of a boom that turns on the spot goes nowhere, so then its ends are measured.
-  slack = @latest.radius_rounding(earlier)
+  slack = radius_share(earlier, @latest)
   is_on_the_spot = at_middle * (1.0 + slack) < moved.turn.abs() * tightest_steering
   metres = if is_on_the_spot { furthest } else { at_middle }
   @per_metre = moved.scaled(1.0 / metres)
@@ -87,9 +98,9 @@ fn Gear.follow(edit self, mark: Mark, forward: F64) -> Mark? {
   onward = if @is_forward { forward } else { -forward }
 
   // Noise while standing could add up over the hours, but it gets the boom nowhere.
-  at_most = mark.middle_from(@furthest) + rounding
+  at_most = mark.middle_from(@furthest) + stray_metres
   @come_back = min(max(@come_back - onward, 0.0), at_most)
-  if @come_back <= rounding { @furthest = mark }
+  if @come_back <= stray_metres { @furthest = mark }
   if @come_back < least_move { return none }
 
   turning_point = @furthest

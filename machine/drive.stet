@@ -1,11 +1,12 @@
 // The state of timed driving: its clock, its master switch, and each section's gate.
 import ../ground/problem { Problem }
-import ./course { least_move }
+import ./course { has_moved_off }
 import ./fix { Fix }
 import ./gate { Gate }
 import ./legs { Leg, legs_between }
-import ./motion { Pose, is_as_far_as }
+import ./motion { Pose }
 import ./planning { plan }
+import ./rounding { Measure }
 import ./signal
 import ./speedometer { Speedometer, is_standing }
 import ./switching { LookAhead, Verdict }
@@ -79,7 +80,7 @@ pub fn Drive.is_jump(self, fix: Fix) -> Bool { signal.is_jump(@last_fix, fix, @t
 pub fn Drive.legs_to(self, fix: Fix) -> List<Leg> { legs_between(@last_fix, fix, @gates) }
 
 pub fn Drive.jump_to(edit self, fix: Fix) {
-  claim if fix.is_as_fast_as(0.25, (old self).last_fix) {
+  claim if Measure.speed(old @last_fix, fix).reaches(0.25) {
     @commands() == (old self).commands()
   } else {
     not @commands().has(true)
@@ -106,7 +107,7 @@ pub fn Drive.move_to(edit self, fix: Fix, judge: fn(LookAhead) -> List<Verdict>)
   @time = fix.time
   @last_fix = fix
   @speedometer.follow(fix)
-  if @waiting_at is some(start) and is_as_far_as(least_move, start, fix.pose) { @waiting_at = none }
+  if @waiting_at is some(start) and has_moved_off(start, fix.pose) { @waiting_at = none }
   wanted = if @is_master_on and @speedometer.pace() is some(pace) {
     plan(@gates, @timing, pace, fix.time, judge)
   } else {

@@ -2,7 +2,6 @@
 //
 // Between two poses the boom is taken to turn at a steady rate, the short way round, so that each
 // point of it follows an arc of a circle.
-import ./rounding { rounding }
 
 // The middle of the boom, in metres east and north, and the way that the machine faces, in degrees
 // clockwise from north.
@@ -18,21 +17,9 @@ internal fn Pose.is_finite(self) -> Bool {
 // How far the boom's middle has moved, in a straight line.
 internal fn Pose.metres_from(self, earlier: Pose) -> F64 { (@x - earlier.x).hypot(@y - earlier.y) }
 
-internal fn Pose.distance_rounding(self, earlier: Pose) -> F64 {
-  rounding(@metres_from(earlier), @x.abs() + @y.abs())
-}
-
-pub fn is_as_far_as(metres: F64, from: Pose, to: Pose) -> Bool {
-  to.metres_from(from) * (1.0 + to.distance_rounding(from)) >= metres
-}
-
 // How far the heading has turned, the short way round.
 internal fn Pose.degrees_from(self, earlier: Pose) -> F64 {
   within_half_turn(turn_between(earlier.heading, @heading)).abs()
-}
-
-internal fn Pose.turn_rounding(self, earlier: Pose) -> F64 {
-  rounding(@degrees_from(earlier), @heading.abs() + earlier.heading.abs())
 }
 
 // The heading in radians.

@@ -6,15 +6,13 @@
 // field's edge needs a gate that's slow to shut to open early. So each pose finds the least harmful
 // way through all the ground in view, and gives its first command.
 import ./gate { Gate }
+import ./rounding { stray_moves }
 import ./speedometer { Pace }
 import ./switching { LookAhead, Verdict }
 import ./timing as timings { Timing, look_of }
 
 // The longest delay at 100 poses a second. Poses that come faster are planned several to a move.
 const most_lag = 1000
-
-// Delays that are a whole number of moves apart can seem to be this much of a move further.
-const lag_rounding = 0.001
 
 table Command | is_on: Bool {
   on          | true
@@ -54,7 +52,7 @@ fn Schedule.new(timing: Timing, interval: F64) -> Schedule {
   quick: Command = if timing.opening_delay < timing.shutting_delay { :on } else { :off }
   sooner = min(timing.opening_delay, timing.shutting_delay)
   later = max(timing.opening_delay, timing.shutting_delay)
-  lag = ((later - sooner) / interval - lag_rounding).ceil().to_int_clamped(0, most_lag)
+  lag = ((later - sooner) / interval - stray_moves).ceil().to_int_clamped(0, most_lag)
   Schedule { quick, sooner, later, lag, step: (later - sooner) / F64(max(lag, 1)), interval }
 }
 

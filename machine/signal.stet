@@ -1,5 +1,6 @@
 // Judges a fix against the last one that was accepted.
 import ./fix { Fix }
+import ./rounding { Measure }
 import ./timing as timings { Timing }
 
 // No machine turns by more degrees a second than this. Jitter between close poses can seem to, so a
@@ -9,7 +10,7 @@ const small_turn = 20.0
 
 // Whether the signal was lost for so long that the way between the two isn't known.
 pub fn is_jump(last: Fix, fix: Fix, timing: Timing) -> Bool {
-  fix.is_later_than(timing.longest_gap, last)
+  Measure.seconds(last, fix).exceeds(timing.longest_gap)
 }
 
 // A jump is always believed, wherever it lands and whichever way it faces.
@@ -19,9 +20,11 @@ pub fn is_false_fix(last: Fix, fix: Fix, timing: Timing) -> Bool {
 }
 
 fn is_out_of_reach(last: Fix, fix: Fix, timing: Timing) -> Bool {
-  fix.is_faster_than(timing.top_speed, last)
+  Measure.speed(last, fix).exceeds(timing.top_speed)
 }
 
 fn is_turned_too_sharply(last: Fix, fix: Fix) -> Bool {
-  fix.turns_more_than(small_turn, last) and fix.turns_faster_than(top_turn_rate, last)
+  turn = Measure.degrees(last.pose, fix.pose)
+  turn.exceeds(small_turn)
+    and turn.exceeds(Measure.seconds(last, fix).scaled(top_turn_rate).at_most())
 }

@@ -1,5 +1,6 @@
 // Measures how fast the boom's middle is going, and how often its poses come.
 import ./fix { Fix }
+import ./rounding { Measure }
 
 // Speed is measured over this many seconds.
 const baseline = 1.0
@@ -39,4 +40,4 @@ pub fn Speedometer.pace(self) -> Pace? {
   Pace { speed: @latest.speed_from(from), interval: @gaps.sorted()[(@gaps.size - 1) / 2] }
 }
 
-pub fn is_standing(from: Fix, to: Fix) -> Bool { not to.is_as_fast_as(least_speed, from) }
+pub fn is_standing(from: Fix, to: Fix) -> Bool { not Measure.speed(from, to).reaches(least_speed) }

@@ -1,6 +1,5 @@
 // Remembers enough of the last few metres to find the pose that a course is measured from.
-import ./motion { Motion, Pose, is_as_far_as }
-import ./rounding { rounding }
+import ./motion { Motion, Pose }
 
 // A course is measured over this many metres. Over less, jitter in the heading reads as a turn.
 const baseline = 2.0
@@ -13,9 +12,11 @@ const box_size = 0.25
 const trail_length = 2.0 * baseline + 4.0 * box_size
 
 // A pose, its place in the stream, and the radians turned so far, whole circles included.
-pub type Mark { pub readonly pose: Pose, number: Int, turned: F64 }
+pub type Mark { pub readonly pose: Pose, pub readonly number: Int, pub readonly turned: F64 }
 
 pub fn Mark.first(pose: Pose) -> Mark { Mark { pose, number: 0, turned: 0.0 } }
+
+pub fn Mark.is_first(self) -> Bool { @number == 0 }
 
 pub fn Mark.next(self, pose: Pose, turn: F64) -> Mark {
   Mark { pose, number: @number + 1, turned: @turned + turn }
@@ -25,13 +26,6 @@ pub fn Mark.motion_from(self, earlier: Mark) -> Motion {
   Motion.turning(earlier.pose, @pose, @turned - earlier.turned)
 }
 
-// The share by which that motion's radius may be out. `turned` is rounded again at every pose.
-pub fn Mark.radius_rounding(self, earlier: Mark) -> F64 {
-  @pose.distance_rounding(earlier.pose)
-    + @pose.turn_rounding(earlier.pose)
-    + rounding((@turned - earlier.turned).abs(), @turned.abs() * F64(@number - earlier.number))
-}
-
 // How far the boom's middle has moved, in a straight line.
 pub fn Mark.middle_from(self, earlier: Mark) -> F64 {
   (east, north) = (@pose.x - earlier.pose.x, @pose.y - earlier.pose.y)
@@ -39,15 +33,8 @@ pub fn Mark.middle_from(self, earlier: Mark) -> F64 {
 }
 
 // How far the middle has moved or the ends have swung, whichever is more.
-fn Mark.metres_from(self, earlier: Mark, half_width: F64) -> F64 {
+pub fn Mark.metres_from(self, earlier: Mark, half_width: F64) -> F64 {
   max(@middle_from(earlier), (@turned - earlier.turned).abs() * half_width)
-}
-
-// From the first mark, this allows for rounding just as timed driving does before it opens a gate.
-// Otherwise one could open with no course measured yet.
-pub fn Mark.has_moved(self, metres: F64, earlier: Mark, half_width: F64) -> Bool {
-  @metres_from(earlier, half_width) >= metres
-    or (earlier.number == 0 and is_as_far_as(metres, earlier.pose, @pose))
 }
 
 // The ends of a very narrow boom would go right round in one baseline, and two poses don't tell
