@@ -51,7 +51,7 @@ pub fn has_moved_off(start: Pose, pose: Pose) -> Bool {
 // by then. That alone allows for rounding here. If later measurements did too, some would come a
 // pose sooner, and look at other ground.
 fn Course.can_measure_from(self, earlier: Mark, half_width: F64) -> Bool {
-  @latest.metres_from(earlier, half_width) >= least_move
+  @latest.move_or_swing_from(earlier, half_width) >= least_move
     or (earlier.is_first() and has_moved_off(earlier.pose, @latest.pose))
 }
 
@@ -98,7 +98,7 @@ fn Gear.follow(edit self, mark: Mark, forward: F64) -> Mark? {
   onward = if @is_forward { forward } else { -forward }
 
   // Noise while standing could add up over the hours, but it gets the boom nowhere.
-  at_most = mark.middle_from(@furthest) + stray_metres
+  at_most = mark.pose.quick_metres_from(@furthest.pose) + stray_metres
   @come_back = min(max(@come_back - onward, 0.0), at_most)
   if @come_back <= stray_metres { @furthest = mark }
   if @come_back < least_move { return none }

@@ -17,6 +17,14 @@ internal fn Pose.is_finite(self) -> Bool {
 // How far the boom's middle has moved, in a straight line.
 internal fn Pose.metres_from(self, earlier: Pose) -> F64 { (@x - earlier.x).hypot(@y - earlier.y) }
 
+// The same for the course, which measures its whole trail at every pose. It's cheaper, but it can
+// differ in the last digit, and its squares can overflow. Neither can stand in for the other,
+// because that digit decides which pose is 25 cm or 2 m back, and so which ground is ahead.
+internal fn Pose.quick_metres_from(self, earlier: Pose) -> F64 {
+  (east, north) = (@x - earlier.x, @y - earlier.y)
+  (east * east + north * north).sqrt()
+}
+
 // How far the heading has turned, the short way round.
 internal fn Pose.degrees_from(self, earlier: Pose) -> F64 {
   within_half_turn(turn_between(earlier.heading, @heading)).abs()

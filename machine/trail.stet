@@ -26,15 +26,9 @@ pub fn Mark.motion_from(self, earlier: Mark) -> Motion {
   Motion.turning(earlier.pose, @pose, @turned - earlier.turned)
 }
 
-// How far the boom's middle has moved, in a straight line.
-pub fn Mark.middle_from(self, earlier: Mark) -> F64 {
-  (east, north) = (@pose.x - earlier.pose.x, @pose.y - earlier.pose.y)
-  (east * east + north * north).sqrt()
-}
-
-// How far the middle has moved or the ends have swung, whichever is more.
-pub fn Mark.metres_from(self, earlier: Mark, half_width: F64) -> F64 {
-  max(@middle_from(earlier), (@turned - earlier.turned).abs() * half_width)
+// The metres that the middle has moved or the ends have swung, whichever is more.
+pub fn Mark.move_or_swing_from(self, earlier: Mark, half_width: F64) -> F64 {
+  max(@pose.quick_metres_from(earlier.pose), (@turned - earlier.turned).abs() * half_width)
 }
 
 // The ends of a very narrow boom would go right round in one baseline, and two poses don't tell
@@ -69,5 +63,5 @@ pub fn Trail.far_behind(self, mark: Mark, half_width: F64) -> Mark? {
 }
 
 fn Trail.find_latest(self, metres: F64, mark: Mark, radius: F64) -> Int? {
-  @entries.find_last_where(entry => mark.metres_from(entry.mark, radius) >= metres)
+  @entries.find_last_where(entry => mark.move_or_swing_from(entry.mark, radius) >= metres)
 }
