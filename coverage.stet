@@ -124,9 +124,8 @@ pub fn Painter.move_to(edit self, pose: Pose, sections_on: [Bool]) fails Problem
     paint(sweep, sections_on, @field.cells, edit @treated, edit @doubled)
   }
 
-  @course.follow(pose, @boom.width)
+  @move_boom(pose)
   @drive = none
-  @pose = pose
 }
 
 // Puts the boom somewhere else and paints nothing, as after a gap in the stream of positions.
@@ -137,8 +136,19 @@ pub fn Painter.jump_to(edit self, pose: Pose) fails Problem {
   claim identical(@field, old @field) and identical(@boom, old @boom)
 
   check_pose(@boom, @field.grid, pose)
-  @course = Course.straight_from(pose)
+  @jump_boom(pose)
   @drive = none
+}
+
+// What every move does to the course and the pose, timed or not.
+fn Painter.move_boom(edit self, pose: Pose) {
+  @course.follow(pose, @boom.width)
+  @pose = pose
+}
+
+// The same for every jump.
+fn Painter.jump_boom(edit self, pose: Pose) {
+  @course = Course.straight_from(pose)
   @pose = pose
 }
 
@@ -187,9 +197,15 @@ pub fn Painter.drive_to(edit self, pose: Pose, time: F64) -> List<Bool> fails Pr
   claim if fails { identical(self, old self) } else { identical(@pose, pose) }
   claim @drive?.is_master_on == (old @drive)?.is_master_on
 
-  spec jumps = old @drive is some(earlier) and earlier.is_jump(Fix { pose, time })
-  spec is_at_speed = old @drive is some(previous)
-    and Measure.speed(previous.last_fix, Fix { pose, time }).reaches(0.25)
+  // These are README.md's figures, in m/s and in metres. They're kept apart from the code's own, so
+  // that a slip in those breaks a claim.
+  spec standing_speed = 0.25
+  spec waiting_distance = 0.25
+
+  spec fix = Fix { pose, time }
+  spec jumps = old @drive is some(earlier) and earlier.is_jump(fix)
+  spec is_at_speed =
+    old @drive is some(previous) and Measure.speed(previous.last_fix, fix).reaches(standing_speed)
 
   // With the master switch off, or the machine standing, no section is commanded on.
   claim if succeeds and result.has(true) {
@@ -206,8 +222,8 @@ pub fn Painter.drive_to(edit self, pose: Pose, time: F64) -> List<Bool> fails Pr
 
   // A jump starts a wait, as beginning does. It ends at the first pose that's 25 cm away, and until
   // then no section comes on.
-  spec is_still_near =
-    (old @drive)?.waiting_at is some(start) and not Measure.metres(start, pose).reaches(0.25)
+  spec is_still_near = (old @drive)?.waiting_at is some(start)
+    and not Measure.metres(start, pose).reaches(waiting_distance)
 
   claim if succeeds {
     identical(
@@ -225,7 +241,7 @@ pub fn Painter.drive_to(edit self, pose: Pose, time: F64) -> List<Bool> fails Pr
   // Each cell of the field is treated once more for each strip that covers it in each leg of a
   // move.
   claim if succeeds and not jumps and old @drive is some(last) {
-    spec legs = last.legs_to(Fix { pose, time })
+    spec legs = last.legs_to(fix)
 
     every cell: Cell {
       passes = passes_in_legs(cell, legs, legs.size, @boom, @field.grid)
@@ -234,29 +250,30 @@ pub fn Painter.drive_to(edit self, pose: Pose, time: F64) -> List<Bool> fails Pr
     }
   }
 
-  fix = Fix { pose, time }
-  before = @drive else fail Problem.not_timed
-  before.check(fix)
-  check_pose(@boom, @field.grid, pose)
-  is_jump = before.is_jump(fix)
-  if not is_jump {
-    paint_legs(before.legs_to(fix), @boom, @field.grid, @field.cells, edit @treated, edit @doubled)
-  }
-
-  // Nothing fails from here on.
-  var drive = @drive.take() else panic("timed driving has begun")
-  @pose = pose
-  if is_jump {
-    @course = Course.straight_from(pose)
-    drive.jump_to(fix)
-  } else {
-    @course.follow(pose, @boom.width)
-    drive.move_to(fix, look => @verdicts(look))
+  // The drive is out of the painter meanwhile, so that it can look ahead through the rest of it.
+  var drive = @drive.take() else fail Problem.not_timed
+  @follow_fix(edit drive, Fix { pose, time }) catch problem {
+    @drive = drive
+    fail problem
   }
 
   commands = drive.commands()
   @drive = drive
   commands
+}
+
+// All that can fail comes before the first change.
+fn Painter.follow_fix(edit self, edit drive: Drive, fix: Fix) {
+  drive.check(fix)
+  check_pose(@boom, @field.grid, fix.pose)
+  if drive.is_jump(fix) {
+    @jump_boom(fix.pose)
+    drive.jump_to(fix)
+  } else {
+    paint_legs(drive.legs_to(fix), @boom, @field.grid, @field.cells, edit @treated, edit @doubled)
+    @move_boom(fix.pose)
+    drive.move_to(fix, look => @verdicts(look))
+  }
 }
 
 // A look that leaves the grid is taken to be outside the field. Refusing its pose would lose ground

@@ -80,7 +80,9 @@ pub fn Drive.is_jump(self, fix: Fix) -> Bool { signal.is_jump(@last_fix, fix, @t
 pub fn Drive.legs_to(self, fix: Fix) -> List<Leg> { legs_between(@last_fix, fix, @gates) }
 
 pub fn Drive.jump_to(edit self, fix: Fix) {
-  claim if Measure.speed(old @last_fix, fix).reaches(0.25) {
+  spec standing_speed = 0.25
+
+  claim if Measure.speed(old @last_fix, fix).reaches(standing_speed) {
     @commands() == (old self).commands()
   } else {
     not @commands().has(true)
