@@ -3,14 +3,15 @@ import coverage { Boom, Field, GroundAhead, LookAhead, Painter, Point, Pose }
 import math { pi }
 import random
 import ../ground/shapes { rectangle }
-import ./driving { ahead_of, degrees_per_metre, pose, square_job, turned, wide_job }
-
-const all_off = [false; 4]
+import ./driving {
+  ahead_of, all_off, all_on, degrees_per_metre, four_off, four_on, pose, square_job, turned,
+  wide_job,
+}
 
 // Everything south of y = 10 is treated, and the boom is on that line, facing north.
 fn job_treated_behind() -> Painter {
   var painter = square_job(20.0, Boom.even(8.0, 4), pose(10.0, 0.0, 0.0))
-  painter.move_to(pose(10.0, 10.0, 0.0), [true; 4])
+  painter.move_to(pose(10.0, 10.0, 0.0), four_on)
   painter
 }
 
@@ -21,10 +22,7 @@ fn is_looking_back(painter: Painter) -> Bool {
 // Treats a narrow diagonal band and a wide one, so that ground elsewhere has other counts.
 fn job_with_bands(start: Pose) -> Painter {
   var painter = square_job(20.0, Boom.even(8.0, 4), start)
-  for (x, heading, sections) in [
-    (2.0, 30.0, [true; 4]),
-    (24.0, -50.0, [false, true, false, true]),
-  ] {
+  for (x, heading, sections) in [(2.0, 30.0, four_on), (24.0, -50.0, [false, true, false, true])] {
     painter.jump_to(pose(x, -3.0, heading))
     painter.move_to(ahead_of(painter.pose, 40.0), sections)
   }
@@ -54,7 +52,7 @@ test "a skip follows the turn, going forward or back" {
   pivot = Point { x: 11.013 + radius, y: 8.027 }
 
   degrees = direction * degrees_per_metre(radius)
-  painter.move_to(turned(painter.pose, pivot, degrees), all_off)
+  painter.move_to(turned(painter.pose, pivot, degrees), four_off)
   from = turned(painter.pose, pivot, 3.0 * degrees)
 
   // An arc of 2 m would need exactly five pieces, so rounding could draw the two differently.
@@ -79,7 +77,7 @@ test "in any turn that can be steered, skip and length are metres that the machi
   end = turned(start, pivot, (look.skip + look.length) * degrees)
   painter.move_to(end, List.filled_by(4, at => at == section))
   painter.jump_to(turned(start, pivot, -0.3 * degrees))
-  painter.move_to(start, all_off)
+  painter.move_to(start, four_off)
   ground = painter.ground_ahead(look)[section]
   passes = painter.totals().once + 2 * painter.totals().repeated
 
@@ -93,16 +91,16 @@ test "on the spot, a turn is noticed and measured at the ends of the boom" {
   start = pose(pivot.x - radius, pivot.y, 0.0)
   degrees = (1.0 / half_width).to_degrees()
   var painter = square_job(30.0, Boom.even(2.0 * half_width, 4), start)
-  painter.move_to(turned(start, pivot, 0.26 * degrees), all_off)
+  painter.move_to(turned(start, pivot, 0.26 * degrees), four_off)
   grounds = painter.ground_ahead(LookAhead { length: 1.9 })
-  painter.move_to(turned(painter.pose, pivot, 1.9 * degrees), [true; 4])
+  painter.move_to(turned(painter.pose, pivot, 1.9 * degrees), four_on)
   expect grounds.sum(ground => ground.untreated) == painter.totals().once
 }
 
 test "a skip follows a straight course, even in reverse or sliding down a slope" {
   (east, north) = each((0.0, 1.0), (0.0, -1.0), (0.6, 0.8), (-0.8, -0.6))
   var painter = job_with_bands(pose(11.013 - east, 8.027 - north, 0.0))
-  painter.move_to(pose(11.013, 8.027, 0.0), all_off)
+  painter.move_to(pose(11.013, 8.027, 0.0), four_off)
   from = pose(11.013 + 3.0 * east, 8.027 + 3.0 * north, 0.0)
   to = pose(11.013 + 5.0 * east, 8.027 + 5.0 * north, 0.0)
   check_comes_true(painter, LookAhead { length: 2.0, skip: 3.0 }, from, to)
@@ -111,11 +109,11 @@ test "a skip follows a straight course, even in reverse or sliding down a slope"
 test "the course is measured again after 25 cm, and no sooner" {
   var painter = job_treated_behind()
   for y in [9.875, 9.751] {
-    painter.move_to(pose(10.0, y, 0.0), all_off)
+    painter.move_to(pose(10.0, y, 0.0), four_off)
     expect not is_looking_back(painter)
   }
 
-  painter.move_to(pose(10.0, 9.75, 0.0), all_off)
+  painter.move_to(pose(10.0, 9.75, 0.0), four_off)
   expect is_looking_back(painter)
 }
 
@@ -123,23 +121,23 @@ test "after a jump, the course is first measured at 25 cm to within rounding" {
   var painter = wide_job()
   look = LookAhead { length: 1.0 }
   painter.jump_to(pose(50.0, 0.0, 0.0))
-  painter.move_to(pose(50.0, 64.1, 0.0), [true; 12])
+  painter.move_to(pose(50.0, 64.1, 0.0), all_on)
   painter.jump_to(pose(50.0, 64.1, 0.0))
-  painter.move_to(pose(50.0, 63.86, 0.0), [false; 12])
-  expect painter.sections_wanted(look) == [true; 12]
-  painter.move_to(pose(50.0, 63.85, 0.0), [false; 12])
-  expect painter.sections_wanted(look) == [false; 12]
+  painter.move_to(pose(50.0, 63.86, 0.0), all_off)
+  expect painter.sections_wanted(look) == all_on
+  painter.move_to(pose(50.0, 63.85, 0.0), all_off)
+  expect painter.sections_wanted(look) == all_off
 }
 
 test "after a change of direction, the course lags by no more than 50 cm" {
   var painter = job_treated_behind()
   turning_point = 10.0 + F64(each(0..64)) / 128.0
   while painter.pose.y < turning_point {
-    painter.move_to(ahead_of(painter.pose, 1.0 / 128.0), all_off)
+    painter.move_to(ahead_of(painter.pose, 1.0 / 128.0), four_off)
   }
 
   for _ in 0..64 {
-    painter.move_to(ahead_of(painter.pose, -1.0 / 128.0), all_off)
+    painter.move_to(ahead_of(painter.pose, -1.0 / 128.0), four_off)
   }
 
   expect is_looking_back(painter)
@@ -148,28 +146,28 @@ test "after a change of direction, the course lags by no more than 50 cm" {
 test "it's measured as soon as there are 25 cm since the turning point" {
   var painter = job_treated_behind()
   turning_point = 10.0 + F64(each(0..16)) / 64.0
-  painter.move_to(pose(10.0, turning_point, 0.0), all_off)
-  painter.move_to(pose(10.0, turning_point - 0.25, 0.0), all_off)
+  painter.move_to(pose(10.0, turning_point, 0.0), four_off)
+  painter.move_to(pose(10.0, turning_point - 0.25, 0.0), four_off)
   expect is_looking_back(painter)
 }
 
 test "a swing that comes back to the start leaves nothing to measure, so the course stays" {
   start = pose(10.0, 10.0, 0.0)
   var painter = job_with_bands(start), swinging = job_with_bands(pose(10.0, 10.0, -5.0))
-  painter.move_to(pose(10.0, 10.0, 5.0), all_off)
-  painter.move_to(start, all_off)
-  swinging.move_to(start, all_off)
+  painter.move_to(pose(10.0, 10.0, 5.0), four_off)
+  painter.move_to(start, four_off)
+  swinging.move_to(start, four_off)
   look = LookAhead { length: 1.9 }
   expect painter.ground_ahead(look) == swinging.ground_ahead(look)
 }
 
 test "a jump sets the course straight ahead, and it's measured from there" {
   var painter = job_treated_behind()
-  painter.move_to(pose(10.0, 15.0, 0.0), all_off)
-  painter.move_to(pose(10.0, 14.0, 0.0), all_off)
+  painter.move_to(pose(10.0, 15.0, 0.0), four_off)
+  painter.move_to(pose(10.0, 14.0, 0.0), four_off)
   painter.jump_to(pose(10.0, 10.0, 0.0))
   expect not is_looking_back(painter)
-  painter.move_to(pose(10.0, 10.1, 0.0), all_off)
+  painter.move_to(pose(10.0, 10.1, 0.0), four_off)
   expect not is_looking_back(painter)
 }
 
@@ -239,7 +237,7 @@ test "a radius of exactly 2 m is steered, and one just under is a turn on the sp
   field = Field.new(rectangle(east, north, east + 100.0, north + 200.0))
   var painter = Painter.new(field, Boom.even(36.0, 12), poses[0])
   for at in 1..poses.size {
-    painter.move_to(poses[at], [false; 12])
+    painter.move_to(poses[at], all_off)
     cells = painter.ground_ahead(LookAhead { length: 1.0 })[0].untreated
     if at >= 30 { expect least <= cells <= most }
   }

@@ -1,6 +1,19 @@
 // Helpers for the tests that use the package as a caller would.
 import coverage { Boom, Field, Painter, Point, Pose, Treatment }
+import random
 import ../ground/shapes { rectangle }
+
+// For the twelve sections of `wide_job` and of the timed jobs.
+pub const all_on = [true; 12]
+pub const all_off = [false; 12]
+
+// For a boom of four sections.
+pub const four_on = [true; 4]
+pub const four_off = [false; 4]
+
+pub fn between(edit rng: random.Rng, low: F64, high: F64) -> F64 {
+  low + rng.float() * (high - low)
+}
 
 pub fn pose(x: F64, y: F64, heading: F64) -> Pose { Pose { x, y, heading } }
 
@@ -19,7 +32,7 @@ pub fn wide_job() -> Painter {
 pub fn wide_job_after_a_leg() -> Painter {
   var painter = wide_job()
   for at in 1..=100 {
-    painter.move_to(pose(50.0, 10.0 + 0.3 * F64(at), 0.0), [true; 12])
+    painter.move_to(pose(50.0, 10.0 + 0.3 * F64(at), 0.0), all_on)
   }
 
   painter
@@ -28,6 +41,11 @@ pub fn wide_job_after_a_leg() -> Painter {
 pub fn ahead_of(from: Pose, metres: F64) -> Pose {
   angle = from.heading.to_radians()
   pose(from.x + metres * angle.sin(), from.y + metres * angle.cos(), from.heading)
+}
+
+// The pose after sliding at some degrees clockwise from the heading, without turning.
+pub fn aside(from: Pose, angle: F64, metres: F64) -> Pose {
+  Pose { ..ahead_of(Pose { ..from, heading: from.heading + angle }, metres), heading: from.heading }
 }
 
 // The pose after turning clockwise about a point.

@@ -1,8 +1,9 @@
 // The course soon forgets what the machine did before.
 import coverage { GroundAhead, LookAhead, Point, Pose }
-import ./driving { degrees_per_metre, pose, turned, wide_job, wide_job_after_a_leg }
+import ./driving {
+  all_off, all_on, degrees_per_metre, pose, turned, wide_job, wide_job_after_a_leg,
+}
 
-const all_off = [false; 12]
 const near = LookAhead { length: 1.0, skip: 1.0 }
 
 fn is_all_untreated(ground: GroundAhead) -> Bool {
@@ -31,7 +32,7 @@ test "reversing is noticed within 60 cm, and so is driving forward again" {
     painter.move_to(pose(50.0, 30.0 + 0.1 * F64(at), 0.0), all_off)
   }
 
-  expect painter.sections_wanted(far) == [true; 12]
+  expect painter.sections_wanted(far) == all_on
 }
 
 test "after 3 m of a turn, the straight run before it no longer counts" {

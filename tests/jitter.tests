@@ -2,10 +2,9 @@
 import coverage { Boom, Field, LookAhead, Painter, Point, Pose, Timing }
 import random
 import ../ground/shapes { rectangle }
-import ./driving { ahead_of, pose, wide_job, wide_job_after_a_leg }
+import ./driving { ahead_of, all_off, all_on, aside, pose, wide_job, wide_job_after_a_leg }
 import ./timed { seconds, slow_opening }
 
-const all_on = [true; 12]
 const near = LookAhead { length: 1.0, skip: 1.0 }
 
 fn by_turns(at: Int, degrees: F64) -> F64 {
@@ -30,7 +29,7 @@ test "a straight pass with 0.6 degrees of jitter misses nothing" {
 test "standing with a degree of jitter switches no section off" {
   var painter = wide_job_after_a_leg()
   for at in 0..1000 {
-    painter.move_to(pose(50.0, 40.0, by_turns(at, 1.0)), [false; 12])
+    painter.move_to(pose(50.0, 40.0, by_turns(at, 1.0)), all_off)
     expect painter.sections_wanted(near) == all_on
   }
 }
@@ -149,26 +148,22 @@ test "it allows half a degree at 5 m/s with the usual delays, which doesn't" {
   expect readme_limit(slow_opening, 3.0, 5.0, 5.0).0 >= 0.5
 }
 
-fn beside(from: Pose, rightward: F64) -> Pose {
-  Pose {
-    ..ahead_of(Pose { ..from, heading: from.heading + 90.0 }, rightward),
-    heading: from.heading,
-  }
-}
-
 // Fresh ground that's just as wide as the boom, for `metres` ahead of `start` and behind it. It has
 // the boundary on one side, and an earlier pass on the other.
 fn lane(boom: Boom, start: Pose, metres: F64, is_treated_on_right: Bool) -> Painter {
-  aside = if is_treated_on_right { boom.width } else { -boom.width }
+  rightward = if is_treated_on_right { boom.width } else { -boom.width }
   hole = [(-1.0, -0.5), (1.0, -0.5), (1.0, -1.5), (-1.0, -1.5)].map(((along, across)) => {
-    corner = beside(ahead_of(start, along * metres), across * aside)
+    corner = aside(ahead_of(start, along * metres), 90.0, across * rightward)
     Point { x: corner.x, y: corner.y }
   })
 
   half = (metres + boom.width).ceil()
   field = Field.new(rectangle(-half, -half, half, half), [hole])
-  var painter = Painter.new(field, boom, beside(ahead_of(start, -metres), aside))
-  painter.move_to(beside(ahead_of(start, metres), aside), List.filled(boom.sections(), true))
+  var painter = Painter.new(field, boom, aside(ahead_of(start, -metres), 90.0, rightward))
+  painter.move_to(
+    aside(ahead_of(start, metres), 90.0, rightward),
+    List.filled(boom.sections(), true),
+  )
   painter
 }
 

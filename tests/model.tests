@@ -3,15 +3,13 @@
 import coverage { Boom, Field, Painter, Point, Pose, Timing, Treatment }
 import random
 import ../ground/shapes { rectangle }
-import ./driving { ahead_of, pose, treatment, turned }
+import ./driving { ahead_of, aside, between, pose, treatment, turned }
 
 const widths = [3.0, 7.0, 4.0, 6.0]
 const side = 24
 
 // `path` has the boom's true poses, close together.
 type Move { path: List<Pose>, sections_on: List<Bool> }
-
-fn between(edit rng: random.Rng, low: F64, high: F64) -> F64 { low + rng.float() * (high - low) }
 
 // Goes straight, forward or back, or turns about a point that's on the boom or near it.
 fn random_move(edit rng: random.Rng, from: Pose) -> Move {
@@ -21,9 +19,9 @@ fn random_move(edit rng: random.Rng, from: Pose) -> Move {
     return Move { path: [from, ahead_of(from, metres)], sections_on }
   }
 
-  on_boom = ahead_of(Pose { ..from, heading: from.heading + 90.0 }, between(edit rng, -14.0, 14.0))
+  on_boom = aside(from, 90.0, between(edit rng, -14.0, 14.0))
   slip = if rng.below(2) == 0 { 0.0 } else { between(edit rng, -4.0, 4.0) }
-  pivot = ahead_of(Pose { ..on_boom, heading: from.heading }, slip)
+  pivot = ahead_of(on_boom, slip)
   degrees = between(edit rng, -100.0, 100.0)
   centre = Point { x: pivot.x, y: pivot.y }
   Move {

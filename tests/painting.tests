@@ -2,9 +2,7 @@ import coverage { Boom, Field, Painter, Point, Pose, Totals }
 import math { pi }
 import random
 import ../ground/shapes { rectangle }
-import ./driving { ahead_of, pose, square_job, treatment, turned }
-
-const all_on = [true; 4]
+import ./driving { ahead_of, four_off, four_on, pose, square_job, treatment, turned }
 
 test "passes side by side treat a field exactly once" {
   // The second offset puts the seams exactly on the cells' centres.
@@ -13,7 +11,7 @@ test "passes side by side treat a field exactly once" {
   for pass in 0..4 {
     x = 2.0 + offset + 6.0 * F64(pass)
     painter.jump_to(if pass % 2 == 0 { pose(x, -1.0, 0.0) } else { pose(x, 21.0, 180.0) })
-    for _ in 0..90 { painter.move_to(ahead_of(painter.pose, 0.25), all_on) }
+    for _ in 0..90 { painter.move_to(ahead_of(painter.pose, 0.25), four_on) }
   }
 
   expect painter.totals() == Totals { field: 40_000, untreated: 0, once: 40_000, repeated: 0 }
@@ -27,10 +25,10 @@ test "a pass at any heading, in steps of any length, has no gap and no overlap" 
   start = ahead_of(pose(2.5, 2.5, F64(heading) / 4.0), -4.0)
   var painter = square_job(5.0, Boom.new([3.0, 1.0, 0.7, 3.3]), start)
   for step in steps {
-    painter.move_to(ahead_of(painter.pose, F64(step) / 400.0), all_on)
+    painter.move_to(ahead_of(painter.pose, F64(step) / 400.0), four_on)
   }
 
-  painter.move_to(ahead_of(painter.pose, 8.0), all_on)
+  painter.move_to(ahead_of(painter.pose, 8.0), four_on)
   expect painter.totals().once == 2500
 }
 
@@ -41,8 +39,8 @@ test "a section that's off leaves its strip, and a second pass doubles the rest"
   expect treatment(painter, 7.0, -0.01) is none and treatment(painter, F64.nan(), 1.0) is none
 
   // Reversing and then going forward again treats some ground three times.
-  painter.move_to(pose(10.0, 5.0, 0.0), all_on)
-  painter.move_to(pose(10.0, 6.0, 0.0), all_on)
+  painter.move_to(pose(10.0, 5.0, 0.0), four_on)
+  painter.move_to(pose(10.0, 6.0, 0.0), four_on)
   expect painter.totals() == Totals { field: 40_000, untreated: 33_000, once: 3800, repeated: 3200 }
   expect painter.area_of(3200).is_near(32.0, 1e-9)
 }
@@ -68,11 +66,11 @@ test "a half turn goes clockwise from a heading that isn't a whole number" {
 
 test "in a tight turn the inner end sweeps backward, and doubles only what it really passes twice" {
   var painter = square_job(20.0, Boom.even(8.0, 4), pose(10.0, 0.0, 0.0))
-  painter.move_to(pose(10.0, 10.0, 0.0), all_on)
+  painter.move_to(pose(10.0, 10.0, 0.0), four_on)
 
   // The pivot is in the middle of the third section, 3 m from the boom's right end.
   for _ in 0..30 {
-    painter.move_to(turned(painter.pose, Point { x: 11.0, y: 10.0 }, 3.0), all_on)
+    painter.move_to(turned(painter.pose, Point { x: 11.0, y: 10.0 }, 3.0), four_on)
   }
 
   totals = painter.totals()
@@ -89,7 +87,7 @@ test "twisted strips leave no gap, and overlap only where the boom moves less th
   field = Field.new(rectangle(-10.0, -10.0, 40.0, 40.0), cell_size: 0.5)
   var painter = Painter.new(field, Boom.even(24.0, 4), start)
   for move in 1..=moves {
-    painter.move_to(turned(start, pivot, 90.0 * F64(move) / F64(moves)), all_on)
+    painter.move_to(turned(start, pivot, 90.0 * F64(move) / F64(moves)), four_on)
   }
 
   // This near the pivot, the boom goes under a 1024th of a cell in a move.
@@ -118,7 +116,7 @@ test "a full circle closes on itself with no gap and no overlap" {
   start = turned(pose(10.0 - 6.0 * direction, 10.0, 0.0), centre, each(0.0, 45.0, 12.3))
   var painter = square_job(20.0, Boom.even(6.0, 4), start)
   for move in 1..=moves {
-    painter.move_to(turned(start, centre, direction * 360.0 * F64(move) / F64(moves)), all_on)
+    painter.move_to(turned(start, centre, direction * 360.0 * F64(move) / F64(moves)), four_on)
   }
 
   expect painter.totals().repeated == 0
@@ -143,20 +141,20 @@ test "an arc that stays on the grid may be longer than the grid is wide" {
 
 test "standing still paints nothing" {
   var painter = square_job(20.0, Boom.even(8.0, 4), pose(10.05, 10.05, each(0.0, 45.0, 90.0)))
-  painter.move_to(painter.pose, all_on)
-  painter.move_to(pose(10.05, 10.05, painter.pose.heading + 360.0), all_on)
+  painter.move_to(painter.pose, four_on)
+  painter.move_to(pose(10.05, 10.05, painter.pose.heading + 360.0), four_on)
   expect painter.totals().untreated == 40_000
 }
 
 test "a position that's refused changes nothing" {
   var painter = square_job(20.0, Boom.even(8.0, 4), pose(10.0, 0.0, 0.0))
-  sections = each(all_on, [false; 4])
+  sections = each(four_on, four_off)
   expect painter.move_to(pose(10.0, F64.nan(), 0.0), sections) fails :not_finite
   expect painter.move_to(pose(10.0, 5.0, F64.infinity()), sections) fails :not_finite
   expect painter.move_to(pose(10.0, 1e6, 0.0), sections) fails :too_far
   expect painter.jump_to(pose(-1e308, 0.0, 0.0)) fails :too_far
   expect painter.totals().untreated == 40_000
-  painter.move_to(pose(10.0, 10.0, 0.0), all_on)
+  painter.move_to(pose(10.0, 10.0, 0.0), four_on)
   expect painter.totals().once == 8000
 }
 
@@ -169,7 +167,7 @@ test "a pose is refused if either end of the boom is off the grid" {
 
   var painter = square_job(20.0, Boom.even(8.0, 4), on_grid)
   expect painter.jump_to(off_grid) fails :too_far
-  expect painter.move_to(off_grid, each(all_on, [false; 4])) fails :too_far
+  expect painter.move_to(off_grid, each(four_on, four_off)) fails :too_far
   expect painter.pose == on_grid
 }
 
@@ -191,6 +189,6 @@ test "any numbers at all are either painted or refused" (x: F64, y: F64, heading
 test "tiles are allocated only where the boom has been" {
   var painter = square_job(500.0, Boom.even(8.0, 4), pose(10.0, 0.0, 0.0))
   before = painter.tile_bytes()
-  painter.move_to(pose(10.0, 6.0, 0.0), all_on)
+  painter.move_to(pose(10.0, 6.0, 0.0), four_on)
   expect 0 < painter.tile_bytes() - before < 2000
 }

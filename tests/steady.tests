@@ -2,14 +2,12 @@
 import coverage { Boom, Field, GroundAhead, LookAhead, Painter, Point, Pose }
 import random
 import ../ground/shapes { rectangle }
-import ./driving { ahead_of, pose, turned }
+import ./driving { aside, between, four_off, pose, turned }
 
 // A straight motion is at an angle to the heading. A turn's pivot is `radius` away, at such an
 // angle. Both are in degrees, and `rate` is degrees clockwise for each metre.
 type Steady = straight(F64) | turn(Turn)
 data Turn { angle: F64, radius: F64, rate: F64 }
-
-fn between(edit rng: random.Rng, low: F64, high: F64) -> F64 { low + rng.float() * (high - low) }
 
 fn either_way(edit rng: random.Rng) -> F64 {
   if rng.below(2) == 0 { 1.0 } else { -1.0 }
@@ -23,10 +21,6 @@ fn Steady.after(self, from: Pose, metres: F64) -> Pose {
       turned(from, Point { x: pivot.x, y: pivot.y }, turn.rate * metres)
     }
   }
-}
-
-fn aside(from: Pose, angle: F64, metres: F64) -> Pose {
-  Pose { ..ahead_of(Pose { ..from, heading: from.heading + angle }, metres), heading: from.heading }
 }
 
 // No move turns by half a circle, since that would be taken the other way round.
@@ -91,7 +85,7 @@ fn check_foresees(route: [Pose], motion: Steady, half_width: F64, edit rng: rand
   passes = painter.totals().once + 2 * painter.totals().repeated
 
   painter.jump_to(route[0])
-  for next in route[1..] { painter.move_to(next, [false; 4]) }
+  for next in route[1..] { painter.move_to(next, four_off) }
 
   // A section that slides sideways may cover no cell, and then one stands for its strip.
   expect painter.ground_ahead(look)[section]

@@ -1,15 +1,14 @@
 import coverage { Boom, Field, GroundAhead, LookAhead, Painter, Point }
 import random
 import ../ground/shapes { rectangle }
-import ./driving { ahead_of, degrees_per_metre, pose, square_job, turned }
+import ./driving { ahead_of, degrees_per_metre, four_off, four_on, pose, square_job, turned }
 
-const all_on = [true; 4]
 const strict = LookAhead { length: 1.0, treated_limit: 0 }
 
 // Treats x from 2 to 10, for the whole length of the field.
 fn job_with_one_pass() -> Painter {
   var painter = square_job(20.0, Boom.even(8.0, 4), pose(6.0, 0.0, 0.0))
-  painter.move_to(pose(6.0, 20.0, 0.0), all_on)
+  painter.move_to(pose(6.0, 20.0, 0.0), four_on)
   painter
 }
 
@@ -21,7 +20,7 @@ test "a section is on at the limit, and off above it" {
     == [false, true, true, true]
   expect painter.sections_wanted(LookAhead { length: 1.0, treated_limit: 29 })
     == [false, false, true, true]
-  expect painter.sections_wanted(LookAhead { length: 1.0, treated_limit: 100 }) == all_on
+  expect painter.sections_wanted(LookAhead { length: 1.0, treated_limit: 100 }) == four_on
 }
 
 test "both limits are a half unless they're chosen" {
@@ -41,10 +40,10 @@ test "skip moves the ground ahead, so that a slow gate shuts and opens in time" 
   var painter = job_with_one_pass()
   slow = LookAhead { length: 0.5, skip: 2.0 }
   painter.jump_to(pose(11.0, 10.0, 270.0))
-  expect painter.sections_wanted(LookAhead { length: 0.5 }) == all_on
-  expect painter.sections_wanted(slow) == [false; 4]
+  expect painter.sections_wanted(LookAhead { length: 0.5 }) == four_on
+  expect painter.sections_wanted(slow) == four_off
   painter.jump_to(pose(9.0, 10.0, 90.0))
-  expect painter.sections_wanted(slow) == all_on
+  expect painter.sections_wanted(slow) == four_on
 }
 
 test "a section is off when too much of its ground is outside the field" {
@@ -61,8 +60,8 @@ test "a section never switches off for its own trail or its neighbour's" (
 ) {
   var painter = square_job(20.0, Boom.even(8.0, 4), pose(10.0, 10.0, F64(heading) / 4.0))
   for step in steps.first_items(10) {
-    painter.move_to(ahead_of(painter.pose, F64(step) / 1000.0), all_on)
-    expect painter.sections_wanted(strict) == all_on
+    painter.move_to(ahead_of(painter.pose, F64(step) / 1000.0), four_on)
+    expect painter.sections_wanted(strict) == four_on
   }
 }
 
@@ -73,7 +72,7 @@ test "in a steady turn, the ground ahead is the ground that's painted next" {
   painter.jump_to(pose(11.013, 8.027, 0.0))
   pivot = Point { x: 11.013 + radius, y: 8.027 }
   degrees = degrees_per_metre(radius)
-  painter.move_to(turned(painter.pose, pivot, degrees), [false; 4])
+  painter.move_to(turned(painter.pose, pivot, degrees), four_off)
 
   section = each(0..4)
   ground = painter.ground_ahead(strict)[section]
@@ -86,18 +85,18 @@ test "in a steady turn, the ground ahead is the ground that's painted next" {
 test "when reversing, the ground ahead is behind the machine" {
   var painter = job_with_one_pass()
   painter.jump_to(pose(11.0, 10.0, 90.0))
-  expect painter.sections_wanted(strict) == all_on
-  painter.move_to(pose(10.2, 10.0, 90.0), [false; 4])
-  expect painter.sections_wanted(strict) == [false; 4]
+  expect painter.sections_wanted(strict) == four_on
+  painter.move_to(pose(10.2, 10.0, 90.0), four_off)
+  expect painter.sections_wanted(strict) == four_off
 }
 
 test "noise while standing doesn't turn the look-ahead round" {
   var painter = square_job(20.0, Boom.even(8.0, 4), pose(10.0, 0.0, 0.0)), rng = random.new(1)
-  painter.move_to(pose(10.0, 10.0, 0.0), all_on)
+  painter.move_to(pose(10.0, 10.0, 0.0), four_on)
   for _ in 0..50 {
     noisy = pose(9.98 + rng.float() * 0.04, 9.98 + rng.float() * 0.04, rng.float() - 0.5)
-    painter.move_to(noisy, [false; 4])
-    expect painter.sections_wanted(LookAhead { length: 1.0 }) == all_on
+    painter.move_to(noisy, four_off)
+    expect painter.sections_wanted(LookAhead { length: 1.0 }) == four_on
   }
 }
 
@@ -106,8 +105,8 @@ test "sections narrower than a cell, and a length of zero, don't flicker" {
   start = pose(20.0, 20.0, each(0.0, 17.0, 45.0, 200.0))
   var painter = Painter.new(field, Boom.even(1.0, 4), start)
   for _ in 0..40 {
-    expect painter.sections_wanted(LookAhead { length: 0.0, treated_limit: 0 }) == all_on
-    painter.move_to(ahead_of(painter.pose, 0.3), all_on)
+    expect painter.sections_wanted(LookAhead { length: 0.0, treated_limit: 0 }) == four_on
+    painter.move_to(ahead_of(painter.pose, 0.3), four_on)
   }
 }
 
@@ -138,10 +137,10 @@ test "a look-ahead that makes no sense is refused" {
 test "a slow gate shuts in time in a tight turn too" {
   // The east half of the field is treated, and a 36 m boom turns towards it on a radius of 8 m.
   var painter = square_job(60.0, Boom.even(36.0, 4), pose(48.0, 0.0, 0.0))
-  painter.move_to(pose(48.0, 60.0, 0.0), all_on)
+  painter.move_to(pose(48.0, 60.0, 0.0), four_on)
   (pivot, at_edge) = (Point { x: 30.0, y: 30.0 }, pose(30.0, 38.0, 90.0))
   painter.jump_to(turned(at_edge, pivot, -5.0 * degrees_per_metre(8.0)))
-  painter.move_to(turned(at_edge, pivot, -4.0 * degrees_per_metre(8.0)), [false; 4])
+  painter.move_to(turned(at_edge, pivot, -4.0 * degrees_per_metre(8.0)), four_off)
 
   // It has 4 m to go, and the outer section is the first.
   expect painter.sections_wanted(LookAhead { length: 0.5, skip: 3.4 })[0]

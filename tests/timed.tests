@@ -1,10 +1,7 @@
 // Helpers for the tests of timed driving. A tick is a tenth of a second.
 import coverage { Boom, Field, Painter, Pose, Timing, Treatment }
 import ../ground/shapes { rectangle }
-import ./driving { pose, treatment }
-
-pub const all_on = [true; 12]
-pub const all_off = [false; 12]
+import ./driving { all_off, all_on, pose, treatment }
 
 pub const slow_opening = Timing {
   opening_delay: 1.24,

@@ -1,9 +1,8 @@
 // Each command comes early by its own delay. Runs of ground are in tenths of a metre.
 import coverage { Painter, Point, Timing }
-import ./driving { pose, treatment, turned }
+import ./driving { all_off, all_on, pose, treatment, turned }
 import ./timed {
-  all_off, all_on, go_north, northward, runs, seconds, slow_opening, slow_shutting, switched_on,
-  timed_job,
+  go_north, northward, runs, seconds, slow_opening, slow_shutting, switched_on, timed_job,
 }
 
 // Drives from 2 s to 30 s, and counts the changes in the commands, which are alike for all

@@ -1,8 +1,8 @@
 // A heading that no machine could have turned to is a false fix.
 import coverage { Boom, Timing }
 import random
-import ./driving { pose, square_job }
-import ./timed { all_on, go_north, once_and_repeated, slow_opening, spreading_until }
+import ./driving { all_on, pose, square_job }
+import ./timed { go_north, once_and_repeated, slow_opening, spreading_until }
 
 test "one false heading is refused, and the pass goes on as if it hadn't come" {
   var painter = spreading_until(99)

@@ -1,9 +1,9 @@
 // The map shows the ground that was swept while the gates were really spreading.
 import coverage { Point }
-import ./driving { turned }
+import ./driving { all_off, all_on, turned }
 import ./timed {
-  all_off, all_on, go_north, northward, once_and_repeated, runs, seconds, slow_opening,
-  slow_shutting, switched_on, timed_job,
+  go_north, northward, once_and_repeated, runs, seconds, slow_opening, slow_shutting, switched_on,
+  timed_job,
 }
 
 test "spreading starts and stops a delay after its command, wherever the poses fall" {

@@ -1,10 +1,8 @@
 // Straight timed passes with any delays, at any speed, and with noise.
 import coverage { LookAhead, Painter, Timing }
 import random
-import ./driving { pose }
+import ./driving { between, pose }
 import ./timed { northward, slow_opening, timed_job }
-
-fn between(edit rng: random.Rng, low: F64, high: F64) -> F64 { low + rng.float() * (high - low) }
 
 fn any_delays(edit rng: random.Rng) -> Timing {
   delays = List.filled_by(2, _ => if rng.below(2) == 0 {

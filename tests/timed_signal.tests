@@ -1,9 +1,9 @@
 // Timed driving with bad poses, bad times and bad settings.
 import coverage { LookAhead, Painter, Timing }
-import ./driving { pose, wide_job }
+import ./driving { all_off, all_on, pose, wide_job }
 import ./timed {
-  all_off, all_on, go_north, northward, once_and_repeated, runs, slow_opening, spreading_until,
-  switched_on, timed_job,
+  go_north, northward, once_and_repeated, runs, slow_opening, spreading_until, switched_on,
+  timed_job,
 }
 
 // Drives on from a tick until 14 s, with the master switch going off at 10.02 s.

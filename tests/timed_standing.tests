@@ -2,8 +2,8 @@
 import coverage { Boom, Field, Painter, Timing }
 import random
 import ../ground/shapes { rectangle }
-import ./driving { ahead_of, pose }
-import ./timed { all_off, all_on, seconds, slow_opening, slow_shutting, spreading_until, timed_job }
+import ./driving { ahead_of, all_off, all_on, pose }
+import ./timed { seconds, slow_opening, slow_shutting, spreading_until, timed_job }
 
 test "a jump at under 0.25 m/s commands every section off, and any other repeats the commands" {
   (y, commands) = each((60.0, all_off), (60.7, all_off), (60.75, all_on), (75.0, all_on))

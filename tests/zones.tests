@@ -1,10 +1,8 @@
 // A zone that's marked during a job is outside the field from then on.
 import coverage { Boom, Field, LookAhead, Painter, Point, Problem, Timing, Totals }
 import ../ground/shapes { rectangle }
-import ./driving { pose, treatment, wide_job }
-import ./timed {
-  all_off, all_on, go_north, once_and_repeated, slow_opening, switched_on, timed_job,
-}
+import ./driving { all_off, all_on, pose, treatment, wide_job }
+import ./timed { go_north, once_and_repeated, slow_opening, switched_on, timed_job }
 
 const wet_patch = rectangle(20.0, 100.0, 80.0, 120.0)
 

@@ -2,16 +2,14 @@
 import coverage { Boom, Field, LookAhead, Painter, Point, Pose }
 import random
 import ../ground/shapes { rectangle }
-import ./driving { ahead_of, pose, treatment }
-import ./timed { all_off, all_on, go_north, runs, slow_opening, slow_shutting, switched_on }
+import ./driving { ahead_of, all_off, all_on, between, pose, treatment }
+import ./timed { go_north, runs, slow_opening, slow_shutting, switched_on }
 
 // The field is three tiles across, in cells of 1 m, and its origin isn't a whole number of them.
 const side = 150
 const boundary = rectangle(-0.3, -0.2, 149.7, 149.8)
 
 type Move { to: Pose, sections_on: List<Bool> }
-
-fn between(edit rng: random.Rng, low: F64, high: F64) -> F64 { low + rng.float() * (high - low) }
 
 fn job_after(moves: [Move], holes: [List<Point>]) -> Painter {
   field = Field.new(boundary, holes, cell_size: 1.0)
