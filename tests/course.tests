@@ -4,8 +4,8 @@ import math { pi }
 import random
 import ../ground/shapes { rectangle }
 import ./driving {
-  ahead_of, all_off, all_on, degrees_per_metre, four_off, four_on, pose, square_job, turned,
-  wide_job,
+  ahead_of, all_off, all_on, check_foresees, degrees_per_metre, four_off, four_on, pose, square_job,
+  turned, wide_job,
 }
 
 // Everything south of y = 10 is treated, and the boom is on that line, facing north.
@@ -71,18 +71,16 @@ test "in any turn that can be steered, skip and length are metres that the machi
   start = turned(pose(radius, 0.0, 360.0 * rng.float()), pivot, 360.0 * rng.float())
   degrees = each(1.0, -1.0) * (1.0 / radius).to_degrees()
 
-  // It treats a stretch of the turn, and then sees all of that ground ahead and no other.
   look = LookAhead { length: 0.5 + rng.float(), skip: 4.0 * rng.float() }
-  var painter = Painter.new(field, boom, turned(start, pivot, look.skip * degrees))
-  end = turned(start, pivot, (look.skip + look.length) * degrees)
-  painter.move_to(end, List.filled_by(4, at => at == section))
-  painter.jump_to(turned(start, pivot, -0.3 * degrees))
-  painter.move_to(start, four_off)
-  ground = painter.ground_ahead(look)[section]
-  passes = painter.totals().once + 2 * painter.totals().repeated
-
-  // A section that slides sideways may cover no cell, and then one stands for its strip.
-  expect ground == GroundAhead { treated: passes, untreated: Int(passes == 0) }
+  route = [turned(start, pivot, -0.3 * degrees), start]
+  check_foresees(
+    field,
+    boom,
+    section,
+    route,
+    look,
+    metres => turned(start, pivot, metres * degrees),
+  )
 }
 
 test "on the spot, a turn is noticed and measured at the ends of the boom" {

@@ -1,5 +1,5 @@
 // Helpers for the tests that use the package as a caller would.
-import coverage { Boom, Field, Painter, Point, Pose, Treatment }
+import coverage { Boom, Field, GroundAhead, LookAhead, Painter, Point, Pose, Treatment }
 import random
 import ../ground/shapes { rectangle }
 
@@ -63,4 +63,27 @@ pub fn degrees_per_metre(radius: F64) -> F64 {
 
 pub fn treatment(painter: Painter, x: F64, y: F64) -> Treatment? {
   painter.treatment_at(Point { x, y })
+}
+
+// Treats the stretch that a look should cover, with one of four sections. Then it drives `route`,
+// and expects to see all of that ground ahead and no other. `onward` gives the pose that's some
+// metres beyond the route's end.
+pub fn check_foresees(
+  take field: Field,
+  take boom: Boom,
+  section: Int,
+  route: [Pose],
+  look: LookAhead,
+  onward: fn(F64) -> Pose,
+) {
+  var painter = Painter.new(field, boom, onward(look.skip))
+  painter.move_to(onward(look.skip + look.length), List.filled_by(4, at => at == section))
+  passes = painter.totals().once + 2 * painter.totals().repeated
+
+  painter.jump_to(route[0])
+  for next in route[1..] { painter.move_to(next, four_off) }
+
+  // A section that slides sideways may cover no cell, and then one stands for its strip.
+  expect painter.ground_ahead(look)[section]
+    == GroundAhead { treated: passes, untreated: Int(passes == 0) }
 }

@@ -1,8 +1,8 @@
 // Whatever the machine did before, a steady motion soon gives the ground that's painted next.
-import coverage { Boom, Field, GroundAhead, LookAhead, Painter, Point, Pose }
+import coverage { Boom, Field, LookAhead, Point, Pose }
 import random
 import ../ground/shapes { rectangle }
-import ./driving { aside, between, four_off, pose, turned }
+import ./driving { aside, between, check_foresees, pose, turned }
 
 // A straight motion is at an angle to the heading. A turn's pivot is `radius` away, at such an
 // angle. Both are in degrees, and `rate` is degrees clockwise for each metre.
@@ -72,24 +72,13 @@ fn random_route(edit rng: random.Rng, half_width: F64) -> List<Pose> {
   route
 }
 
-// Treats a stretch of `motion` beyond the route, and then expects to see that ground and no other.
-fn check_foresees(route: [Pose], motion: Steady, half_width: F64, edit rng: random.Rng) {
+// Draws a section and a skip, and checks that look against `motion` going on beyond the route.
+fn check_any_look(route: [Pose], motion: Steady, half_width: F64, edit rng: random.Rng) {
   (last, section) = (route[route.size - 1], rng.below(4))
   look = LookAhead { length: min(1.0, motion.longest_move() / 2.0), skip: 4.0 * rng.float() }
   field = Field.new(rectangle(last.x - 30.0, last.y - 30.0, last.x + 30.0, last.y + 30.0))
-  var painter = Painter.new(field, Boom.even(2.0 * half_width, 4), motion.after(last, look.skip))
-  painter.move_to(
-    motion.after(last, look.skip + look.length),
-    List.filled_by(4, at => at == section),
-  )
-  passes = painter.totals().once + 2 * painter.totals().repeated
-
-  painter.jump_to(route[0])
-  for next in route[1..] { painter.move_to(next, four_off) }
-
-  // A section that slides sideways may cover no cell, and then one stands for its strip.
-  expect painter.ground_ahead(look)[section]
-    == GroundAhead { treated: passes, untreated: Int(passes == 0) }
+  boom = Boom.even(2.0 * half_width, 4)
+  check_foresees(field, boom, section, route, look, metres => motion.after(last, metres))
 }
 
 fn random_half_width(edit rng: random.Rng) -> F64 { 0.25 + 20.0 * rng.float().powi(3) }
@@ -100,7 +89,7 @@ test "after 3 m of any steady motion, the ground ahead is what's painted next" (
   var route = random_route(edit rng, half_width)
   motion = random_motion(edit rng, half_width)
   drive(edit route, edit rng, motion, 3.0)
-  check_foresees(route, motion, half_width, edit rng)
+  check_any_look(route, motion, half_width, edit rng)
 }
 
 test "so it is 50 cm after a change between forward and reverse" (seed: u32) {
@@ -120,5 +109,5 @@ test "so it is 50 cm after a change between forward and reverse" (seed: u32) {
 
   after = random_steering(edit rng, -direction)
   drive(edit route, edit rng, after, 0.5)
-  check_foresees(route, after, half_width, edit rng)
+  check_any_look(route, after, half_width, edit rng)
 }
