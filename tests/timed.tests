@@ -43,8 +43,9 @@ pub fn go_north(edit painter: Painter, first: Int, last: Int) -> List<List<Bool>
   answers
 }
 
-// The job once its master switch has gone on at 1.95 s. The next tick is 20.
-pub fn switched_on(
+// The job after tick 19, once its master switch has gone on at 1.95 s. So every section is first
+// commanded on at tick 20, which comes next.
+pub fn on_from_tick_20(
   timing: Timing,
   bands: [(F64, F64)] = [],
   ditches: [(F64, F64)] = [],
@@ -56,8 +57,9 @@ pub fn switched_on(
   painter
 }
 
-// The job just after its pose at a tick, with the master switch on and every section on throughout.
-pub fn spreading_until(tick: Int) -> Painter {
+// The job just after its pose at a tick, with the master switch on since time 0, and every section
+// commanded on since tick 1.
+pub fn on_from_start_until(tick: Int) -> Painter {
   var painter = timed_job(slow_opening)
   painter.set_master(true, 0.0)
   answers = go_north(edit painter, 1, tick)

@@ -2,7 +2,7 @@
 import coverage { Painter, Point, Timing }
 import ./driving { all_off, all_on, pose, treatment, turned }
 import ./timed {
-  go_north, northward, runs, seconds, slow_opening, slow_shutting, switched_on, timed_job,
+  go_north, northward, on_from_tick_20, runs, seconds, slow_opening, slow_shutting, timed_job,
 }
 
 // Drives from 2 s to 30 s, and counts the changes in the commands, which are alike for all
@@ -22,52 +22,52 @@ fn gaps(painter: Painter) -> List<(Int, Int)> {
 test "spreading stops and starts within a move of a band's edges" {
   (timing, doubled, gap) =
     each((slow_opening, (1197, 1200), (998, 1000)), (slow_shutting, (1198, 1200), (997, 1000)))
-  var painter = switched_on(timing, [(100.0, 120.0)])
+  var painter = on_from_tick_20(timing, [(100.0, 120.0)])
   expect changes_on_the_way(edit painter) == 2
   expect runs(painter, :repeated) == [doubled] and gaps(painter) == [gap]
 }
 
 test "a short stretch of fresh ground between two bands is treated" {
   bands = [(80.0, 100.0), (102.0, 120.0)]
-  var painter = switched_on(slow_opening, bands)
+  var painter = on_from_tick_20(slow_opening, bands)
   expect changes_on_the_way(edit painter) == 4
   expect gaps(painter) == [(798, 800), (1018, 1020)]
   expect runs(painter, :repeated) == [(997, 1000), (1197, 1200)]
 
-  painter = switched_on(slow_shutting, bands)
+  painter = on_from_tick_20(slow_shutting, bands)
   expect changes_on_the_way(edit painter) == 4
   expect gaps(painter) == [(797, 800)]
   expect runs(painter, :repeated) == [(998, 1000), (1020, 1042), (1198, 1200)]
 }
 
 test "a band that's too narrow to reopen after is doubled" {
-  var painter = switched_on(slow_opening, [(100.0, 102.0)])
+  var painter = on_from_tick_20(slow_opening, [(100.0, 102.0)])
   expect changes_on_the_way(edit painter) == 0
   expect painter.totals().repeated == 7200
 }
 
 test "a ditch that's as narrow is spared, with as little missed as can be" {
   (timing, gap) = each((slow_opening, (998, 1042)), (slow_shutting, (997, 1020)))
-  var painter = switched_on(timing, ditches: [(100.0, 102.0)])
+  var painter = on_from_tick_20(timing, ditches: [(100.0, 102.0)])
   expect changes_on_the_way(edit painter) == 2
   [before, after] = runs(painter, :once) else panic("the pass isn't in two parts")
   expect (before.1, after.0) == gap
 }
 
 test "a gate that's slow to shut opens early for a sliver before a ditch" {
-  var painter = switched_on(slow_shutting, [(80.0, 98.0)], [(100.0, 110.0)])
+  var painter = on_from_tick_20(slow_shutting, [(80.0, 98.0)], [(100.0, 110.0)])
   expect changes_on_the_way(edit painter) == 4
   expect runs(painter, :repeated) == [(953, 980)] and gaps(painter) == [(797, 800), (997, 1000)]
 }
 
 test "it misses a sliver between two ditches" {
-  var painter = switched_on(slow_shutting, ditches: [(90.0, 98.0), (100.0, 110.0)])
+  var painter = on_from_tick_20(slow_shutting, ditches: [(90.0, 98.0), (100.0, 110.0)])
   expect changes_on_the_way(edit painter) == 2
   expect gaps(painter) == [(897, 900), (980, 1000)]
 }
 
 test "the two limits apply as in untimed driving" {
-  var painter = switched_on(
+  var painter = on_from_tick_20(
     Timing { ..slow_opening, treated_limit: 100, outside_limit: 0 },
     [(50.0, 70.0)],
     [(100.0, 110.0)],
@@ -77,7 +77,7 @@ test "the two limits apply as in untimed driving" {
 }
 
 test "every section is off while the machine stands" {
-  var painter = switched_on(slow_opening)
+  var painter = on_from_tick_20(slow_opening)
   _ = go_north(edit painter, 20, 100)
   for tick in 101..=300 {
     commands = painter.drive_to(northward(max(100, tick - 100)), seconds(tick))
@@ -89,14 +89,14 @@ test "every section is off while the machine stands" {
 }
 
 test "a look that leaves the grid commands the sections off, and its move is painted" {
-  var painter = switched_on(Timing { ..slow_opening, top_speed: 1e9 })
+  var painter = on_from_tick_20(Timing { ..slow_opening, top_speed: 1e9 })
   _ = go_north(edit painter, 20, 100)
   expect painter.drive_to(pose(50.0, 100_000.0, 0.0), 10.1) == all_off
   expect runs(painter, :once) == [(262, 2000)]
 }
 
 test "a slow command stands if the machine turns out to be 20 cm short when it acts" {
-  var painter = switched_on(each(slow_opening, slow_shutting), [(50.1, 70.0)], [(100.0, 110.2)])
+  var painter = on_from_tick_20(each(slow_opening, slow_shutting), [(50.1, 70.0)], [(100.0, 110.2)])
   var answers = List<List<Bool>>()
   for tick in 20..=300 {
     short = if 72 <= tick < 90 or tick >= 192 { 0.2 } else { 0.0 }

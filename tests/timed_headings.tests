@@ -2,10 +2,10 @@
 import coverage { Boom, Timing }
 import random
 import ./driving { all_on, pose, square_job }
-import ./timed { go_north, once_and_repeated, slow_opening, spreading_until }
+import ./timed { go_north, on_from_start_until, once_and_repeated, slow_opening }
 
 test "one false heading is refused, and the pass goes on as if it hadn't come" {
-  var painter = spreading_until(99)
+  var painter = on_from_start_until(99)
   expect painter.drive_to(pose(50.0, 60.0, 170.0), 10.0) fails :false_fix
   answers = go_north(edit painter, 101, 300)
   expect answers.all(answer => answer == all_on)
@@ -13,7 +13,7 @@ test "one false heading is refused, and the pass goes on as if it hadn't come" {
 }
 
 fn is_accepted_after_10_s(y: F64, time: F64, heading: F64) -> Bool {
-  var painter = spreading_until(100)
+  var painter = on_from_start_until(100)
   _ = painter.drive_to(pose(50.0, y, heading), time) catch :false_fix { return false }
   true
 }
@@ -30,7 +30,7 @@ test is_accepted_after_10_s {
 }
 
 test "an untimed move may turn as it likes" {
-  var painter = spreading_until(99)
+  var painter = on_from_start_until(99)
   expect painter.move_to(pose(50.0, 60.0, 170.0), all_on) succeeds
 }
 
@@ -68,7 +68,7 @@ test "just the turns that are both large and fast are refused, and they change n
 }
 
 test "after a jump with a false heading, true poses are refused until it could have turned back" {
-  var painter = spreading_until(100)
+  var painter = on_from_start_until(100)
   expect painter.drive_to(pose(50.0, 75.0, 170.0), 13.0) == all_on
   for tick in 131..=148 { expect go_north(edit painter, tick, tick) fails :false_fix }
   expect go_north(edit painter, 149, 149) succeeds

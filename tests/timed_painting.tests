@@ -2,8 +2,8 @@
 import coverage { Point }
 import ./driving { all_off, all_on, turned }
 import ./timed {
-  go_north, northward, once_and_repeated, runs, seconds, slow_opening, slow_shutting, switched_on,
-  timed_job,
+  go_north, northward, on_from_tick_20, once_and_repeated, runs, seconds, slow_opening,
+  slow_shutting, timed_job,
 }
 
 test "spreading starts and stops a delay after its command, wherever the poses fall" {
@@ -23,7 +23,7 @@ test "spreading starts and stops a delay after its command, wherever the poses f
 }
 
 test "a gate that's shut before it has opened spreads nothing" {
-  var painter = switched_on(slow_opening)
+  var painter = on_from_tick_20(slow_opening)
   _ = go_north(edit painter, 20, 25)
   painter.set_master(false, 2.52)
   _ = go_north(edit painter, 26, 140)
@@ -31,7 +31,7 @@ test "a gate that's shut before it has opened spreads nothing" {
 }
 
 test "spells that overlap join" {
-  var painter = switched_on(slow_shutting)
+  var painter = on_from_tick_20(slow_shutting)
   _ = go_north(edit painter, 20, 25)
   painter.set_master(false, 2.52)
   _ = go_north(edit painter, 26, 29)
@@ -58,7 +58,7 @@ test "a gate that changes in a turn paints its part of the arc" {
 }
 
 test "beginning again keeps the map, shuts the gates and starts a new clock" {
-  var painter = switched_on(slow_opening)
+  var painter = on_from_tick_20(slow_opening)
   _ = go_north(edit painter, 20, 50)
   painter.begin_timed(northward(0), 0.0, slow_shutting)
   answers = go_north(edit painter, 1, 100)
@@ -67,7 +67,7 @@ test "beginning again keeps the map, shuts the gates and starts a new clock" {
 }
 
 test "an untimed move ends timed driving, unless it's refused" {
-  var painter = switched_on(slow_opening)
+  var painter = on_from_tick_20(slow_opening)
   expect painter.move_to(northward(20), [true]) fails :wrong_section_count
   _ = go_north(edit painter, 20, 50)
   if each(true, false) {

@@ -2,7 +2,7 @@
 import coverage { LookAhead, Painter, Timing }
 import ./driving { all_off, all_on, pose, wide_job }
 import ./timed {
-  go_north, northward, once_and_repeated, runs, slow_opening, spreading_until, switched_on,
+  go_north, northward, on_from_start_until, on_from_tick_20, once_and_repeated, runs, slow_opening,
   timed_job,
 }
 
@@ -14,7 +14,7 @@ fn finish(edit painter: Painter, tick: Int) {
 }
 
 test "a false fix is refused, and the next pose paints across it" {
-  var painter = switched_on(slow_opening)
+  var painter = on_from_tick_20(slow_opening)
   _ = go_north(edit painter, 20, 59)
   expect painter.drive_to(pose(each(90.0, 1e9), 40.0, 0.0), 6.0) fails :false_fix
   finish(edit painter, 61)
@@ -22,7 +22,7 @@ test "a false fix is refused, and the next pose paints across it" {
 }
 
 test "a pose that's given twice is refused the second time" {
-  var painter = switched_on(slow_opening)
+  var painter = on_from_tick_20(slow_opening)
   _ = go_north(edit painter, 20, 70)
   expect painter.drive_to(northward(70), 7.0) fails :bad_time
   finish(edit painter, 71)
@@ -30,7 +30,7 @@ test "a pose that's given twice is refused the second time" {
 }
 
 test "a gap in the poses is left untreated, and the gates carry on" {
-  var painter = switched_on(slow_opening)
+  var painter = on_from_tick_20(slow_opening)
   _ = go_north(edit painter, 20, 50)
   expect painter.drive_to(northward(80), 8.0) == all_on
   finish(edit painter, 81)
@@ -39,7 +39,7 @@ test "a gap in the poses is left untreated, and the gates carry on" {
 }
 
 test "exactly the top speed is accepted, and exactly the longest gap is no jump" {
-  var painter = switched_on(Timing { ..slow_opening, top_speed: 5.0 })
+  var painter = on_from_tick_20(Timing { ..slow_opening, top_speed: 5.0 })
   _ = go_north(edit painter, 20, 24)
   expect painter.drive_to(pose(50.0, 32.000_001, 0.0), 4.4) fails :false_fix
   finish(edit painter, 44)
@@ -47,7 +47,7 @@ test "exactly the top speed is accepted, and exactly the longest gap is no jump"
 }
 
 test "a jump repeats the commands wherever it lands, and speed and course start afresh" {
-  var painter = switched_on(slow_opening)
+  var painter = on_from_tick_20(slow_opening)
   _ = go_north(edit painter, 20, 50)
   expect painter.drive_to(pose(5000.0, 0.0, 0.0), 8.0) == all_on
   expect painter.drive_to(pose(50.0, 200.0, 180.0), 11.0) == all_on
@@ -57,7 +57,7 @@ test "a jump repeats the commands wherever it lands, and speed and course start 
 }
 
 test "the master switch works while no poses come" {
-  var painter = switched_on(slow_opening)
+  var painter = on_from_tick_20(slow_opening)
   _ = go_north(edit painter, 20, 50)
   painter.set_master(false, 7.9)
   painter.set_master(each(false, true), 7.95)
@@ -67,7 +67,7 @@ test "the master switch works while no poses come" {
 }
 
 test "a time has to be finite and not go back, though the master switch may share a pose's" {
-  var painter = switched_on(slow_opening)
+  var painter = on_from_tick_20(slow_opening)
   for time in [1.92, F64.nan(), F64.infinity(), -F64.infinity()] {
     expect painter.drive_to(northward(19), time) fails :bad_time
     expect painter.set_master(true, time) fails :bad_time
@@ -80,7 +80,7 @@ test "a time has to be finite and not go back, though the master switch may shar
 
 test "switching off with a bad time counts as switching off at the last good one" {
   time = each(9.99, -5.0, F64.nan(), F64.infinity(), -F64.infinity())
-  var painter = spreading_until(100)
+  var painter = on_from_start_until(100)
   painter.set_master(false, time)
   expect painter.set_master(true, time) fails :bad_time
   answers = go_north(edit painter, 101, 140)
@@ -90,7 +90,7 @@ test "switching off with a bad time counts as switching off at the last good one
 }
 
 test "that last good time may be the master switch's own" {
-  var painter = spreading_until(100)
+  var painter = on_from_start_until(100)
   painter.set_master(true, 10.08)
   painter.set_master(false, 10.02)
   _ = go_north(edit painter, 101, 140)
@@ -98,7 +98,7 @@ test "that last good time may be the master switch's own" {
 }
 
 test "switching off works after a false time far ahead" {
-  var painter = spreading_until(100)
+  var painter = on_from_start_until(100)
   _ = painter.drive_to(northward(101), 1000.0)
   expect painter.set_master(false, 10.2) succeeds
 }
@@ -123,7 +123,7 @@ test "a pose that an untimed move would refuse is refused even as a jump" {
 fn begin(edit painter: Painter, timing: Timing) { painter.begin_timed(northward(0), 9.0, timing) }
 
 test "a bad setting is refused, and the drive goes on" {
-  var painter = switched_on(slow_opening)
+  var painter = on_from_tick_20(slow_opening)
   _ = go_north(edit painter, 20, 25)
   for delay in [-0.001, 10.001, F64.nan()] {
     expect begin(edit painter, Timing { ..slow_opening, opening_delay: delay }) fails :bad_delay
@@ -153,7 +153,7 @@ test "timed calls are refused until it begins, with delays from 0 to 10 s" {
 }
 
 test "a move whose arc leaves the grid after a gate has changed paints none of its parts" {
-  var painter = switched_on(Timing { ..slow_opening, opening_delay: 0.1, top_speed: 1e9 })
+  var painter = on_from_tick_20(Timing { ..slow_opening, opening_delay: 0.1, top_speed: 1e9 })
   _ = go_north(edit painter, 20, 25)
   for is_on in [false, true] { painter.set_master(is_on, 2.52) }
   _ = go_north(edit painter, 26, 26)
@@ -163,7 +163,7 @@ test "a move whose arc leaves the grid after a gate has changed paints none of i
 }
 
 test "a false fix doesn't move the clock, so switching off just before it counts as given" {
-  var painter = spreading_until(100)
+  var painter = on_from_start_until(100)
   expect painter.drive_to(pose(90.0, 60.5, 0.0), 10.1) fails :false_fix
   painter.set_master(false, 10.04)
   _ = go_north(edit painter, 102, 140)
@@ -172,7 +172,7 @@ test "a false fix doesn't move the clock, so switching off just before it counts
 }
 
 test "switching off with a time far ahead moves the clock, until timed driving begins again" {
-  var painter = spreading_until(100)
+  var painter = on_from_start_until(100)
   painter.set_master(false, 1000.0)
   expect go_north(edit painter, 101, 101) fails :bad_time
   painter.begin_timed(northward(102), 10.2, slow_opening)
@@ -182,7 +182,7 @@ test "switching off with a time far ahead moves the clock, until timed driving b
 }
 
 test "after a jump to a false position, true poses are refused for another longest gap" {
-  var painter = spreading_until(60)
+  var painter = on_from_start_until(60)
   expect painter.drive_to(pose(50.0, 152.5, 0.0), 8.5) == all_on
   for tick in 86..=105 { expect go_north(edit painter, tick, tick) fails :false_fix }
   answers = go_north(edit painter, 106, 140)

@@ -3,11 +3,11 @@ import coverage { Boom, Field, Painter, Timing }
 import random
 import ../ground/shapes { rectangle }
 import ./driving { ahead_of, all_off, all_on, pose }
-import ./timed { seconds, slow_opening, slow_shutting, spreading_until, timed_job }
+import ./timed { on_from_start_until, seconds, slow_opening, slow_shutting, timed_job }
 
 test "a jump at under 0.25 m/s commands every section off, and any other repeats the commands" {
   (y, commands) = each((60.0, all_off), (60.7, all_off), (60.75, all_on), (75.0, all_on))
-  var painter = spreading_until(100)
+  var painter = on_from_start_until(100)
   totals = painter.totals()
 
   // The speed is from the last pose, whatever the master switch has done since.
@@ -18,7 +18,7 @@ test "a jump at under 0.25 m/s commands every section off, and any other repeats
 
 test "standing with 2 cm of noise commands nothing on, from the start or after a jump" {
   (y, time) = each((10.0, 0.0), (60.0, 13.0))
-  var painter = spreading_until(if time > 0.0 { 100 } else { 0 })
+  var painter = on_from_start_until(if time > 0.0 { 100 } else { 0 })
   if time > 0.0 { _ = painter.drive_to(pose(50.0, y, 0.0), time) }
   for at in 1..=60 {
     noise = if at % 2 == 1 { 0.02 } else { -0.02 }
@@ -64,7 +64,7 @@ test "nor does it at any heading, where a pose is 25 cm back to within rounding"
 test "a standing machine has no section on, however far apart its noisy poses come" (seed: u32) {
   var rng = random.new(Int(seed))
   ticks = each(0, 1, 20)
-  var painter = spreading_until(ticks), time = seconds(ticks)
+  var painter = on_from_start_until(ticks), time = seconds(ticks)
   if rng.below(2) == 0 {
     time += 3.0
     _ = painter.drive_to(ahead_of(painter.pose, 15.0), time)
@@ -130,7 +130,7 @@ test "as it stops, creeps, reverses and jumps, a section is on just when the rul
 }
 
 test "a stop just after a jump commands every section off at once, since speed starts afresh" {
-  var painter = spreading_until(100)
+  var painter = on_from_start_until(100)
   expect painter.drive_to(pose(50.0, 75.0, 0.0), 13.0) == all_on
   expect painter.drive_to(pose(50.0, 75.0, 0.0), 13.1) == all_off
 }

@@ -2,7 +2,7 @@
 import coverage { Boom, Field, LookAhead, Painter, Point, Problem, Timing, Totals }
 import ../ground/shapes { rectangle }
 import ./driving { all_off, all_on, pose, treatment, wide_job }
-import ./timed { go_north, once_and_repeated, slow_opening, switched_on, timed_job }
+import ./timed { go_north, on_from_tick_20, once_and_repeated, slow_opening, timed_job }
 
 const wet_patch = rectangle(20.0, 100.0, 80.0, 120.0)
 
@@ -70,7 +70,7 @@ test "a zone may cut the field in two" {
 }
 
 test "timed driving goes on, and commands the sections off for a zone" {
-  var painter = switched_on(slow_opening)
+  var painter = on_from_tick_20(slow_opening)
   var answers = go_north(edit painter, 20, 100)
   painter.mark_zone(wet_patch)
   answers += go_north(edit painter, 101, 300)

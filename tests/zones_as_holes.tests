@@ -3,7 +3,7 @@ import coverage { Boom, Field, LookAhead, Painter, Point, Pose }
 import random
 import ../ground/shapes { rectangle }
 import ./driving { ahead_of, all_off, all_on, between, pose, treatment }
-import ./timed { go_north, runs, slow_opening, slow_shutting, switched_on }
+import ./timed { go_north, on_from_tick_20, runs, slow_opening, slow_shutting }
 
 // The field is three tiles across, in cells of 1 m, and its origin isn't a whole number of them.
 const side = 150
@@ -67,8 +67,8 @@ test "a job with zones looks ahead, paints and reports as if they'd been holes" 
 test "timed commands are those for a hole, if the zone is marked before it comes into view" {
   (timing, north, marked_at) =
     (each(slow_opening, slow_shutting), each(100.6, 102.0, 120.0), each(20, 150))
-  var painter = switched_on(timing, [(80.0, 98.0)])
-  var twin = switched_on(timing, [(80.0, 98.0)], [(100.0, north)])
+  var painter = on_from_tick_20(timing, [(80.0, 98.0)])
+  var twin = on_from_tick_20(timing, [(80.0, 98.0)], [(100.0, north)])
   var answers = go_north(edit painter, 20, marked_at)
   painter.mark_zone(rectangle(20.0, 100.0, 80.0, north))
   answers += go_north(edit painter, marked_at + 1, 240)
@@ -77,7 +77,7 @@ test "timed commands are those for a hole, if the zone is marked before it comes
 }
 
 test "a zone that's marked too late to stop for has the sections off at the very next pose" {
-  var painter = switched_on(each(slow_opening, slow_shutting))
+  var painter = on_from_tick_20(each(slow_opening, slow_shutting))
   _ = go_north(edit painter, 20, 178)
   painter.mark_zone(rectangle(20.0, 100.0, 80.0, 120.0))
   answers = go_north(edit painter, 179, 240)
@@ -87,7 +87,7 @@ test "a zone that's marked too late to stop for has the sections off at the very
 }
 
 test "a gate that's still opening is shut for a zone that it would open in" {
-  var painter = switched_on(slow_opening)
+  var painter = on_from_tick_20(slow_opening)
   _ = go_north(edit painter, 20, 22)
   painter.mark_zone(rectangle(20.0, 25.0, 80.0, 40.0))
   answers = go_north(edit painter, 23, 23)
