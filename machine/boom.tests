@@ -24,7 +24,7 @@ test "a turn is cut into pieces that stay within a sixteenth of a cell of the ar
   }
 }
 
-test "so is a turn in which the boom slides sideways" {
+test "a turn that slides sideways is cut to within a sixteenth of a cell of the arc" {
   // The boom points along a circle of 100 m, as a tangent does.
   from = Pose { x: -100.0, y: 0.0, heading: 90.0 }
   sweep =

@@ -97,7 +97,7 @@ test "a steady turn is on the spot just if its radius is under 2 m, however it r
   }
 }
 
-test "so it is after hours of circling on 2 m" {
+test "a turn on a radius of 2 m still counts as steered after hours of circling" {
   step = each(0.001, 0.002, 0.003, 0.004, 0.005)
   var course = Course.straight_from(Pose { x: -2.0, y: 0.0, heading: 0.0 }), angle = 0.0
   for at in 0..102_000 {

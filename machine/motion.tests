@@ -29,7 +29,7 @@ test "a turn goes the short way round, and a half turn goes clockwise" {
   expect (motion.turn.to_degrees() - turn).abs() < 1e-9
 }
 
-test "so it does from any heading that's given in thousandths of a degree" (heading: i32) {
+test "a turn goes the right way from any heading in thousandths of a degree" (heading: i32) {
   thousandths = each(180_000, -180_000, 179_999, -179_999, 1, -1, 0)
   from = Pose { x: 0.0, y: 0.0, heading: F64(heading) / 1000.0 }
   to = Pose { ..from, heading: F64(Int(heading) + thousandths) / 1000.0 }

@@ -30,7 +30,7 @@ test "the cells filled are those inside the outline and outside every hole" (
   check_fill(rings, 55, 73)
 }
 
-test "so they are across many tiles, with holes that stick out on every side" {
+test "an outline is filled across many tiles, with holes that stick out on every side" {
   var rng = random.new(each(0..6))
   rings = [
     random_ring(edit rng, 9, 0, 200),
@@ -64,7 +64,7 @@ test "the cells filled within a bitmap are those of its own that the ring winds 
   check_fill_within(outline.map(spot => point_at(spot)), ring.map(spot => point_at(spot)), 55, 73)
 }
 
-test "so they are for a ring that's far from the origin, sticks out or spans the whole grid" {
+test "a ring is filled within a bitmap when it's far off, sticks out or spans the whole grid" {
   var rng = random.new(each(0..4))
   (low, high) = each((130, 200), (-80, 280), (-1 << 20, 1 << 20))
   check_fill_within(random_ring(edit rng, 9, 0, 200), random_ring(edit rng, 5, low, high), -1, 201)

@@ -45,7 +45,7 @@ test "any four corners fill the cells that they wind around" (spots: [Spot; 4]) 
   check_strip(spots.map(spot => point_at(spot)), 55, 73)
 }
 
-test "so do strips that cross many tiles, on both sides of the origin" {
+test "strips across many tiles and both sides of the origin fill the cells that they wind around" {
   var rng = random.new(each(0..12))
   ring = List.filled_by(4, _ => {
     GridPoint { x: rng.below(200_000) - 100_000, y: rng.below(200_000) - 100_000 }

@@ -141,7 +141,7 @@ test "after a change of direction, the course lags by no more than 50 cm" {
   expect is_looking_back(painter)
 }
 
-test "it's measured as soon as there are 25 cm since the turning point" {
+test "the course is measured as soon as there are 25 cm since the turning point" {
   var painter = job_treated_behind()
   turning_point = 10.0 + F64(each(0..16)) / 64.0
   painter.move_to(pose(10.0, turning_point, 0.0), four_off)
@@ -213,7 +213,7 @@ test "a strip with no cell's centre in it takes after the cell under its far end
   expect painter.sections_wanted(LookAhead { length: 2.0 }) == [wanted.untreated == 1]
 }
 
-test "in a turn, that's the far end of the whole arc" {
+test "in a turn, a strip with no cell's centre in it takes after the far end of the whole arc" {
   // A circle of 10 m around a cell's corner misses every centre.
   field = Field.new(rectangle(-20.0, -20.0, 20.0, 20.0), cell_size: 1.0)
   var painter = Painter.new(field, Boom.even(0.001, 1), pose(-6.5, 7.0, 0.0))

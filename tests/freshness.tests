@@ -47,7 +47,7 @@ test "after 3 m of a turn, the straight run before it no longer counts" {
   expect grounds[..4].all(is_all_untreated) and grounds[9..].all(is_all_treated)
 }
 
-test "nor does it after the ends have swung 3 m on the spot" {
+test "after the ends have swung 3 m on the spot, the straight run before no longer counts" {
   var painter = wide_job_after_a_leg()
   for at in 1..=10 {
     painter.move_to(pose(50.0, 40.0, (0.3 * F64(at) / 18.0).to_degrees()), all_off)

@@ -192,10 +192,10 @@ fn check_timed_drive(seed: Int) {
   })
 }
 
-test "in timed driving, as often as a section passes over it while its gate is open" (seed: u32) {
+test "in timed driving, a cell is treated as often as an open section passes over it" (seed: u32) {
   check_timed_drive(Int(seed))
 }
 
-test "the same, with a cell beside a sliver, beside a wedge and between two arcs" {
+test "timed painting matches the model beside a sliver, beside a wedge and between two arcs" {
   check_timed_drive(each(748_444, 4_037_886_511, 291_080_472))
 }

@@ -92,7 +92,7 @@ test "after 3 m of any steady motion, the ground ahead is what's painted next" (
   check_any_look(route, motion, half_width, edit rng)
 }
 
-test "so it is 50 cm after a change between forward and reverse" (seed: u32) {
+test "50 cm after a change of direction, the ground ahead is what's painted next" (seed: u32) {
   var rng = random.new(Int(seed) * 8 + each(0..8))
   (half_width, direction) = (random_half_width(edit rng), either_way(edit rng))
   var route = random_route(edit rng, half_width)

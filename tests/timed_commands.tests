@@ -46,7 +46,7 @@ test "a band that's too narrow to reopen after is doubled" {
   expect painter.totals().repeated == 7200
 }
 
-test "a ditch that's as narrow is spared, with as little missed as can be" {
+test "a ditch that's too narrow to reopen after is spared, with as little missed as can be" {
   (timing, gap) = each((slow_opening, (998, 1042)), (slow_shutting, (997, 1020)))
   var painter = on_from_tick_20(timing, ditches: [(100.0, 102.0)])
   expect changes_on_the_way(edit painter) == 2
@@ -60,7 +60,7 @@ test "a gate that's slow to shut opens early for a sliver before a ditch" {
   expect runs(painter, :repeated) == [(953, 980)] and gaps(painter) == [(797, 800), (997, 1000)]
 }
 
-test "it misses a sliver between two ditches" {
+test "a gate that's slow to shut misses a sliver between two ditches" {
   var painter = on_from_tick_20(slow_shutting, ditches: [(90.0, 98.0), (100.0, 110.0)])
   expect changes_on_the_way(edit painter) == 2
   expect gaps(painter) == [(897, 900), (980, 1000)]

@@ -30,7 +30,7 @@ test "a gate that's shut before it has opened spreads nothing" {
   expect once_and_repeated(painter) == (0, 0)
 }
 
-test "spells that overlap join" {
+test "a gate's spells of spreading join where they overlap" {
   var painter = on_from_tick_20(slow_shutting)
   _ = go_north(edit painter, 20, 25)
   painter.set_master(false, 2.52)

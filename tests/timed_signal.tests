@@ -89,7 +89,7 @@ test "switching off with a bad time counts as switching off at the last good one
   expect once_and_repeated(painter) == (164_160, 0)
 }
 
-test "that last good time may be the master switch's own" {
+test "switching off with a bad time counts from the master switch's own time, if that came last" {
   var painter = on_from_start_until(100)
   painter.set_master(true, 10.08)
   painter.set_master(false, 10.02)
@@ -144,7 +144,7 @@ test "a bad setting is refused, and the drive goes on" {
   expect once_and_repeated(painter) == (130_320, 0)
 }
 
-test "timed calls are refused until it begins, with delays from 0 to 10 s" {
+test "a timed pose is refused until timed driving begins, with delays from 0 to 10 s" {
   var painter = wide_job()
   expect painter.drive_to(northward(1), 0.1) fails :not_timed
   (opening_delay, shutting_delay) = (each(0.0, 10.0), each(0.0, 10.0))

@@ -47,7 +47,7 @@ test "starting in reverse over treated ground commands nothing on" {
   expect painter.totals().repeated == 0
 }
 
-test "nor does it at any heading, where a pose is 25 cm back to within rounding" (seed: u32) {
+test "backing 25 cm to within rounding over treated ground commands nothing on" (seed: u32) {
   var rng = random.new(Int(seed))
   (north, step) = (each(0.0, 5e6), each(0.05, 0.125, 0.25))
   start = pose(rng.float(), north + rng.float(), 360.0 * rng.float())
@@ -97,7 +97,7 @@ fn is_moving(track: [Int]) -> Bool {
 
 fn has_moved_off(track: [Int]) -> Bool { track.any(place => (place - track[0]).abs() >= 40) }
 
-test "as it stops, creeps, reverses and jumps, a section is on just when the rules say" (
+test "through stops, creeping, reversing and jumps, a section is on just when the rules say" (
   seed: u32,
 ) {
   var rng = random.new(Int(seed))
