@@ -77,7 +77,12 @@ pub fn Drive.check(self, fix: Fix) {
 
 pub fn Drive.is_jump(self, fix: Fix) -> Bool { signal.is_jump(@last_fix, fix, @timing) }
 
-pub fn Drive.legs_to(self, fix: Fix) -> List<Leg> { legs_between(@last_fix, fix, @gates) }
+pub fn Drive.legs_to(self, fix: Fix) -> List<Leg> {
+  // So what's claimed of those legs holds for this drive's own gates and last fix.
+  claim identical(result, legs_between(@last_fix, fix, @gates))
+
+  legs_between(@last_fix, fix, @gates)
+}
 
 pub fn Drive.jump_to(edit self, fix: Fix) {
   spec standing_speed = 0.25
