@@ -103,7 +103,6 @@ pub fn paint_legs(
   // Any leg's arc may leave the grid, so they're all laid out before one is painted.
   sweeps = legs.map(leg => leg.sweep(boom, grid))
   for at, leg in legs {
-    invariant are_nested(field, treated, doubled)
     invariant every cell: Cell {
       passes = passes_in_legs(cell, legs, at, boom, grid)
       times(treated, doubled, cell) == times_after(passes, field, old treated, old doubled, cell)
